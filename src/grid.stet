@@ -1,0 +1,113 @@
+// Map blocks, and how a set of them falls into connected pieces.
+
+pub data Block { column: Int, row: Int }
+
+// Blocks touch if they share a side. A corner isn't enough.
+pub spec fn touches(a: Block, b: Block) -> Bool {
+  (a.column - b.column).abs() + (a.row - b.row).abs() == 1
+}
+
+// No block of the ground that's in `side` touches one that isn't.
+spec fn is_clean_cut(ground: Set<Block>, side: Set<Block>) -> Bool {
+  every a in ground {
+    every b in ground {
+      if touches(a, b) { side.has(a) == side.has(b) }
+    }
+  }
+}
+
+// The ground can't be divided in two without parting blocks that touch.
+pub spec fn is_connected(ground: Set<Block>) -> Bool {
+  every side: Set<Block> {
+    if is_clean_cut(ground, side) {
+      every a in ground {
+        every b in ground { side.has(a) == side.has(b) }
+      }
+    }
+  }
+}
+
+// No clean cut of the ground parts a block of `piece` from `start`.
+spec fn stays_with(ground: Set<Block>, start: Block, piece: Set<Block>) -> Bool {
+  every side: Set<Block> {
+    if is_clean_cut(ground, side) {
+      every block in piece { side.has(block) == side.has(start) }
+    }
+  }
+}
+
+spec fn has_all_around(ground: Set<Block>, piece: Set<Block>, block: Block) -> Bool {
+  every other in ground {
+    if touches(block, other) { piece.has(other) }
+  }
+}
+
+fn Block.neighbors(self) -> List<Block> {
+  claim every other: Block { result.has(other) == touches(self, other) }
+
+  var found = List<Block>()
+  if @column > Int.min_value() { found.push(Block { column: @column - 1, row: @row }) }
+  if @column < Int.max_value() { found.push(Block { column: @column + 1, row: @row }) }
+  if @row > Int.min_value() { found.push(Block { column: @column, row: @row - 1 }) }
+  if @row < Int.max_value() { found.push(Block { column: @column, row: @row + 1 }) }
+  found
+}
+
+// Returns all of the ground that can be reached from `start` without leaving it.
+fn piece_around(ground: Set<Block>, start: Block) -> Set<Block> {
+  proved require ground.has(start)
+  claim result.has(start) and ground.has_all(result)
+  claim is_clean_cut(ground, result) and stays_with(ground, start, result)
+
+  var piece = Set.of([start]), unexplored: List<Block> = [start]
+  while not unexplored.is_empty() {
+    invariant piece.has(start) and ground.has_all(piece) and stays_with(ground, start, piece)
+    invariant every block in unexplored { piece.has(block) }
+    invariant every a in piece { unexplored.has(a) or has_all_around(ground, piece, a) }
+
+    block = unexplored.pop() else panic("the list isn't empty")
+    around = block.neighbors()
+    for at, next in around {
+      invariant piece.has(start) and ground.has_all(piece) and stays_with(ground, start, piece)
+      invariant piece.has(block) and every waiting in unexplored { piece.has(waiting) }
+      invariant every a in piece {
+        a == block or unexplored.has(a) or has_all_around(ground, piece, a)
+      }
+
+      invariant every done in around[..at] { piece.has(done) or not ground.has(done) }
+
+      prove touches(block, next)
+      if ground.has(next) and piece.add(next) { unexplored.push(next) }
+    }
+  }
+
+  piece
+}
+
+// Splits the ground into its connected pieces, in the order that the ground first mentions them.
+pub fn pieces(ground: Set<Block>) -> List<Set<Block>> {
+  claim (result.size <= 1) == is_connected(ground)
+
+  var found = List<Set<Block>>(), seen = Set<Block>()
+  spec var first = Block { column: 0, row: 0 }
+  for block in ground {
+    invariant every done in ground { _rest.has(done) or seen.has(done) }
+    invariant if found.size == 0 { seen.is_empty() }
+    invariant if found.size == 1 {
+      ground.has(first)
+        and seen.has(first)
+        and is_clean_cut(ground, seen)
+        and stays_with(ground, first, seen)
+    }
+
+    invariant if found.size > 1 { not is_connected(ground) }
+
+    if seen.has(block) { continue }
+    spec first = block
+    piece = piece_around(ground, block)
+    seen.add_all(piece)
+    found.push(piece)
+  }
+
+  found
+}
