@@ -1,4 +1,4 @@
-import ./pictures { drawn }
+import ./samples { drawn }
 
 test "no ground has no pieces" { expect pieces(drawn("")).is_empty() }
 

@@ -1,0 +1,59 @@
+// What the geology team supplies about a release of ground, and the ways in which it can be wrong.
+import time { Timestamp }
+import ./grid { Block }
+
+pub data Release {
+  terms: Terms,
+  applications: List<Application>,
+  // Each ballot lists the ids of applications that were filed at the same time, as they were drawn.
+  ballots: List<List<Text>> = [],
+}
+
+// The size limits apply to each grant, and include both ends.
+pub data Terms {
+  min_blocks: Size,
+  max_blocks: Size,
+  excluded: Set<Block> = Set(),
+  companies: Map<Text, Company>,
+} where 1 <= min_blocks <= max_blocks, "needs 1 <= min_blocks <= max_blocks"
+
+// Both are numbers of blocks. What a company holds from earlier releases counts toward its limit.
+pub data Company { holding_limit: Size, already_held: Size = 0 }
+
+pub data Application { id: Text, company: Text, filed_at: Timestamp, blocks: Set<Block> }
+
+// A fault in the records, which stops the whole release from being decided.
+pub type Problem =
+  | repeated_id(id: Text)
+  | unknown_company(id: Text, company: Text)
+  | unknown_in_ballot(id: Text)
+  | not_simultaneous(first: Text, second: Text)
+
+// Checks that the records refer to each other properly.
+pub fn Release.check(self) {
+  claim if succeeds {
+    every application in @applications { @terms.companies.has(application.company) }
+  }
+
+  var filing_times = Map<Text, Timestamp>()
+  for application in @applications {
+    id = application.id
+    if filing_times.has(id) { fail Problem.repeated_id(id) }
+    filing_times[id] = application.filed_at
+
+    // If this were allowed, a company could escape its holding limit by a misspelled name.
+    if not @terms.companies.has(application.company) {
+      fail Problem.unknown_company(id, application.company)
+    }
+  }
+
+  for ballot in @ballots { check_ballot(ballot, filing_times) }
+}
+
+// A ballot among different filing times means that either it or a time was recorded wrongly.
+fn check_ballot(ballot: [Text], filing_times: Map<Text, Timestamp>) {
+  for id in ballot {
+    filed_at = filing_times.get(id) else fail Problem.unknown_in_ballot(id)
+    if filing_times.get(ballot[0]) != filed_at { fail Problem.not_simultaneous(ballot[0], id) }
+  }
+}
