@@ -20,6 +20,9 @@ pub data Terms {
 // Both are numbers of blocks. What a company holds from earlier releases counts toward its limit.
 pub data Company { holding_limit: Size, already_held: Size = 0 }
 
+// How many blocks the company may be granted. It's negative if the company is already over.
+pub fn Company.room(self) -> Int { @holding_limit - @already_held }
+
 pub data Application { id: Text, company: Text, filed_at: Timestamp, blocks: Set<Block> }
 
 // A fault in the records, which stops the whole release from being decided.
@@ -28,6 +31,9 @@ pub type Problem =
   | unknown_company(id: Text, company: Text)
   | unknown_in_ballot(id: Text)
   | not_simultaneous(first: Text, second: Text)
+  | drawn_twice(id: Text)
+  | overlap_needs_ballot(first: Text, second: Text)
+  | limit_needs_ballot(first: Text, second: Text)
 
 // Checks that the records refer to each other properly.
 pub fn Release.check(self) {
