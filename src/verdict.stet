@@ -1,0 +1,70 @@
+// Whether an applicant can keep what's left of its application.
+import ./grid { Block, is_connected }
+import ./release { Terms }
+
+// Why a remainder can't be kept. If several reasons apply, the first in this list is recorded.
+pub type Refusal =
+  | nothing_left
+  | split(Split)
+  | too_small(TooSmall)
+  | too_large(TooLarge)
+  | over_holding_limit(OverHoldingLimit)
+
+pub data Split { pieces: List<Set<Block>> }
+pub data TooSmall { blocks_left: Size, min_blocks: Size }
+pub data TooLarge { blocks_left: Size, max_blocks: Size }
+pub data OverHoldingLimit { blocks_left: Size, held: Size, holding_limit: Size }
+
+// A verdict is right if it grants a remainder that meets every condition, or else gives a reason
+// that's true. `held` is the number of blocks that the company holds when its turn comes.
+pub spec fn is_right(
+  verdict: Refusal?,
+  terms: Terms,
+  remainder: Set<Block>,
+  held: Int,
+  holding_limit: Int,
+) -> Bool {
+  size = remainder.size
+  match verdict {
+    none => is_connected(remainder)
+      and terms.min_blocks <= size <= terms.max_blocks
+      and held + size <= holding_limit
+    some(:nothing_left) => size == 0
+    some(:split(_)) => not is_connected(remainder)
+    some(:too_small(why)) => why.blocks_left == size < terms.min_blocks == why.min_blocks
+    some(:too_large(why)) => why.blocks_left == size > terms.max_blocks == why.max_blocks
+    some(:over_holding_limit(why)) => held + size > holding_limit
+      and why.blocks_left == size
+      and why.held == held
+      and why.holding_limit == holding_limit
+  }
+}
+
+// Returns none if the whole remainder can be granted.
+pub fn refusal_for(
+  terms: Terms,
+  remainder: Set<Block>,
+  held: Size,
+  holding_limit: Size,
+) -> Refusal? {
+  claim is_right(result, terms, remainder, held, holding_limit)
+
+  blocks_left = remainder.size
+  if blocks_left == 0 { return :nothing_left }
+
+  pieces = grid.pieces(remainder)
+  if pieces.size > 1 { return :split(Split { pieces }) }
+  if blocks_left < terms.min_blocks {
+    return :too_small(TooSmall { blocks_left, min_blocks: terms.min_blocks })
+  }
+
+  if blocks_left > terms.max_blocks {
+    return :too_large(TooLarge { blocks_left, max_blocks: terms.max_blocks })
+  }
+
+  if held + blocks_left > holding_limit {
+    return :over_holding_limit(OverHoldingLimit { blocks_left, held, holding_limit })
+  }
+
+  none
+}

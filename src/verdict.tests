@@ -1,0 +1,30 @@
+import ./samples { drawn, terms_with }
+
+// A grant has 2 to 4 blocks, and a company may hold 10.
+fn judge(picture: Str, held: Size = 0) -> Refusal? {
+  refusal_for(terms_with(min_blocks: 2, max_blocks: 4), drawn(picture), held, 10)
+}
+
+test "the size limits include both ends" {
+  expect judge("") == :nothing_left
+  expect judge("#") == :too_small(TooSmall { blocks_left: 1, min_blocks: 2 })
+  expect judge("##") is none
+  expect judge("##/##") is none
+  expect judge("###/##") == :too_large(TooLarge { blocks_left: 5, max_blocks: 4 })
+}
+
+test "a split remainder fails, though each piece is large enough" {
+  expect judge("##.##") == :split(Split { pieces: [drawn("##"), drawn("...##")] })
+}
+
+test "a company may reach its holding limit, but not pass it" {
+  expect judge("###", held: 7) is none
+  expect judge("###", held: 8)
+    == :over_holding_limit(OverHoldingLimit { blocks_left: 3, held: 8, holding_limit: 10 })
+}
+
+test "the first reason that applies is recorded" {
+  expect judge("###.###", held: 10) is some(:split(_))
+  expect judge("#", held: 10) is some(:too_small(_))
+  expect judge("#####", held: 10) is some(:too_large(_))
+}
