@@ -1,0 +1,162 @@
+// Awards a release's blocks, one application at a time.
+import ./grid { Block, is_connected }
+import ./priority
+import ./release { Application, Release, Terms }
+import ./verdict { Refusal }
+
+// The remainder is the ground that was still open to the application when its turn came. All of it
+// is granted, unless there's a refusal, and then all of it is left for later applicants.
+pub data Decision { application: Application, remainder: Set<Block>, refusal: Refusal? }
+
+pub spec fn Decision.grants(self, block: Block) -> Bool {
+  @refusal is none and @remainder.has(block)
+}
+
+// The decisions are in priority order, and a decision's position is called its rank.
+pub type Allocation {
+  pub readonly terms: Terms,
+  pub readonly decisions: List<Decision> = [],
+  grant_ranks: Map<Block, Size> = Map(),
+  granted_by_company: Map<Text, Size> = Map(),
+}
+  claim every rank, decision in @decisions {
+    follows_the_rules(@terms, @decisions[..rank], decision)
+  }
+
+  // The two maps only repeat what the decisions say.
+  claim every block, rank in @grant_ranks {
+    rank < @decisions.size and @decisions[rank].grants(block)
+  }
+  claim every rank, decision in @decisions {
+    every block in decision.remainder {
+      if decision.refusal is none { @grant_ranks.get(block) == rank }
+    }
+  }
+  claim every name: Text {
+    (@granted_by_company.get(name) else 0) == granted_to(name, @decisions)
+  }
+
+  // No grant takes a company over its limit.
+  claim every name, company in @terms.companies {
+    granted_to(name, @decisions) <= max(company.holding_limit - company.already_held, 0)
+  }
+
+spec fn granted_to(company: Str, decisions: [Decision]) -> Int {
+  decisions.sum(decision => {
+    if decision.refusal is none and decision.application.company == company {
+      decision.remainder.size
+    } else {
+      0
+    }
+  })
+}
+
+spec fn follows_the_rules(terms: Terms, earlier: [Decision], decision: Decision) -> Bool {
+  name = decision.application.company
+  company = terms.companies.get(name) else return false
+  held = company.already_held + granted_to(name, earlier)
+  has_the_open_ground(terms, earlier, decision)
+    and verdict.is_right(decision.refusal, terms, decision.remainder, held, company.holding_limit)
+}
+
+spec fn has_the_open_ground(terms: Terms, earlier: [Decision], decision: Decision) -> Bool {
+  every block: Block {
+    decision.remainder.has(block)
+      == (decision.application.blocks.has(block)
+        and not terms.excluded.has(block)
+        and every other in earlier { not other.grants(block) })
+  }
+}
+
+// Decides every application. It fails, and awards nothing, if the records have a `release.Problem`.
+pub fn allocate(release: Release) -> Allocation {
+  claim if succeeds {
+    considered = result.decisions.map(decision => decision.application)
+    identical(result.terms, release.terms)
+      and is_permutation(considered, release.applications)
+      and priority.is_in_priority_order(considered, release.ballots)
+  }
+
+  ordered = priority.in_priority_order(release)
+  var allocation = Allocation { terms: release.terms }
+  for rank, application in ordered {
+    invariant identical(allocation.terms, release.terms)
+    invariant identical(allocation.decisions.map(decision => decision.application), ordered[..rank])
+
+    allocation.decide(application)
+  }
+
+  allocation
+}
+
+fn Allocation.decide(edit self, application: Application) {
+  proved require @terms.companies.has(application.company)
+  claim identical(@terms, old @terms)
+  claim identical(
+    @decisions.map(decision => decision.application),
+    (old @decisions).map(decision => decision.application) + [application],
+  )
+
+  remainder = application.blocks.filter(
+    block => not @terms.excluded.has(block) and not @grant_ranks.has(block)
+  )
+  company = @terms.companies[application.company]
+  granted = @granted_by_company.get(application.company) else 0
+  refusal =
+    verdict.refusal_for(@terms, remainder, company.already_held + granted, company.holding_limit)
+  prove follows_the_rules(@terms, @decisions, Decision { application, remainder, refusal })
+  if refusal is none {
+    record_grant(edit @grant_ranks, remainder, @decisions.size)
+    @granted_by_company[application.company] = granted + remainder.size
+  }
+
+  spec earlier = @decisions
+  @decisions.push(Decision { application, remainder, refusal })
+  prove every rank in 0..earlier.size + 1 { identical(@decisions[..rank], earlier[..rank]) }
+}
+
+fn record_grant(edit grant_ranks: Map<Block, Size>, blocks: Set<Block>, rank: Size) {
+  claim every block: Block {
+    grant_ranks.get(block)
+      == if blocks.has(block) { some(rank) } else { (old grant_ranks).get(block) }
+  }
+
+  for block in blocks { grant_ranks[block] = rank }
+}
+
+// Returns the rank of the decision that granted the block, or none if nobody got it.
+pub fn Allocation.rank_of_grant(self, block: Block) -> Size? {
+  claim if result is some(rank) { rank < @decisions.size }
+  claim every rank, decision in @decisions { decision.grants(block) == (result == rank) }
+
+  @grant_ranks.get(block)
+}
+
+// What the rules are there to prevent. This holds for every Allocation.
+pub proof fn does_no_harm(allocation: Allocation) {
+  // No block is granted twice.
+  claim every rank, decision in allocation.decisions {
+    every other in allocation.decisions[..rank] {
+      every block: Block { not (decision.grants(block) and other.grants(block)) }
+    }
+  }
+
+  // A grant is one piece of a permitted size, which was applied for and has no excluded land.
+  claim every grant in allocation.decisions {
+    if grant.refusal is none {
+      is_connected(grant.remainder)
+        and allocation.terms.min_blocks <= grant.remainder.size <= allocation.terms.max_blocks
+        and grant.application.blocks.has_all(grant.remainder)
+        and not allocation.terms.excluded.has_any(grant.remainder)
+    }
+  }
+
+  // A block passes over an earlier applicant only if it was offered to them, and they were refused.
+  claim every rank, later in allocation.decisions {
+    every earlier in allocation.decisions[..rank] {
+      every block in earlier.application.blocks {
+        if later.grants(block) { earlier.remainder.has(block) and earlier.refusal is not none }
+      }
+    }
+  }
+}
