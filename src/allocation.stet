@@ -22,6 +22,11 @@ pub type Allocation {
   claim every rank, decision in @decisions {
     follows_the_rules(@terms, @decisions[..rank], decision)
   }
+  claim every rank, later in @decisions {
+    every earlier in @decisions[..rank] {
+      earlier.application.filed_at <= later.application.filed_at
+    }
+  }
 
   // The two maps only repeat what the decisions say.
   claim every block, rank in @grant_ranks {
@@ -91,6 +96,10 @@ pub fn allocate(release: Release) -> Allocation {
 
 fn Allocation.decide(edit self, application: Application) {
   proved require @terms.companies.has(application.company)
+  proved require every earlier in @decisions {
+    earlier.application.filed_at <= application.filed_at
+  }
+
   claim identical(@terms, old @terms)
   claim identical(
     @decisions.map(decision => decision.application),

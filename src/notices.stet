@@ -1,0 +1,100 @@
+// What each company is told: the result of each application, and who took every block it missed.
+import ./allocation { Allocation, Decision }
+import ./grid { Block }
+import ./verdict { Refusal }
+
+pub data Notice { application: Text, granted: Set<Block>, refusal: Refusal?, missed: List<Miss> }
+pub data Miss { block: Block, fate: Fate }
+pub data Holder { application: Text, company: Text }
+
+pub type Fate =
+  | excluded
+  | lost_to_earlier_filing(Holder)
+  | lost_in_ballot(Holder)
+  | freed_and_taken(Holder)  // The application was refused, and a later one got the block.
+  | freed_and_vacant         // The application was refused, and nobody got the block.
+
+// The notice has the decision at this rank, and the true fate of each block that it didn't grant.
+pub spec fn is_full_account(notice: Notice, allocation: Allocation, rank: Int) -> Bool {
+  decision = allocation.decisions.get(rank) else return false
+  notice.application == decision.application.id
+    and identical(notice.refusal, decision.refusal)
+    and (every block: Block { notice.granted.has(block) == decision.grants(block) })
+    and (every block: Block {
+      (any miss in notice.missed { miss.block == block })
+        == (decision.application.blocks.has(block) and not decision.grants(block))
+    })
+    and every miss in notice.missed { is_true_fate(miss.fate, allocation, rank, miss.block) }
+}
+
+spec fn is_true_fate(fate: Fate, allocation: Allocation, rank: Int, block: Block) -> Bool {
+  own = allocation.decisions.get(rank) else return false
+  filed_at = own.application.filed_at
+  match fate {
+    :excluded => allocation.terms.excluded.has(block)
+    :lost_to_earlier_filing(holder) => any at, other in allocation.decisions {
+      is_holder(holder, other, block) and at < rank and other.application.filed_at < filed_at
+    }
+    :lost_in_ballot(holder) => any at, other in allocation.decisions {
+      is_holder(holder, other, block) and at < rank and other.application.filed_at == filed_at
+    }
+    :freed_and_taken(holder) => own.refusal is not none
+      and any at, other in allocation.decisions { is_holder(holder, other, block) and at > rank }
+    :freed_and_vacant => own.refusal is not none
+      and not allocation.terms.excluded.has(block)
+      and every other in allocation.decisions { not other.grants(block) }
+  }
+}
+
+spec fn is_holder(holder: Holder, decision: Decision, block: Block) -> Bool {
+  decision.grants(block)
+    and holder.application == decision.application.id
+    and holder.company == decision.application.company
+}
+
+// Returns the notices for each company that applied, in priority order.
+pub fn by_company(allocation: Allocation) -> Map<Text, List<Notice>> {
+  claim every rank, decision in allocation.decisions {
+    result.get(decision.application.company) is some(notices)
+      and any notice in notices { is_full_account(notice, allocation, rank) }
+  }
+
+  var found = Map<Text, List<Notice>>()
+  for rank, decision in allocation.decisions {
+    found.get_or_insert(decision.application.company, []).push(notice_of(allocation, rank))
+  }
+
+  found
+}
+
+fn notice_of(allocation: Allocation, rank: Size) -> Notice {
+  proved require rank < allocation.decisions.size
+  claim is_full_account(result, allocation, rank)
+
+  decision = allocation.decisions[rank]
+  granted = if decision.refusal is none { decision.remainder } else { Set<Block>() }
+  missed = decision.application.blocks.difference(granted)
+    .map(block => { Miss { block, fate: fate_of(allocation, rank, block) } })
+
+  Notice { application: decision.application.id, granted, refusal: decision.refusal, missed }
+}
+
+fn fate_of(allocation: Allocation, rank: Size, block: Block) -> Fate {
+  proved require rank < allocation.decisions.size
+  claim if allocation.decisions[rank].application.blocks.has(block)
+      and not allocation.decisions[rank].grants(block) {
+    is_true_fate(result, allocation, rank, block)
+  }
+
+  if allocation.terms.excluded.has(block) { return :excluded }
+  winning_rank = allocation.rank_of_grant(block) else return :freed_and_vacant
+  winner = allocation.decisions[winning_rank].application
+  holder = Holder { application: winner.id, company: winner.company }
+  if winning_rank > rank {
+    :freed_and_taken(holder)
+  } else if winner.filed_at == allocation.decisions[rank].application.filed_at {
+    :lost_in_ballot(holder)
+  } else {
+    :lost_to_earlier_filing(holder)
+  }
+}
