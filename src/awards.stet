@@ -1,0 +1,73 @@
+// The library's entry point: `award` takes a release, and returns its grants and notices.
+import ./allocation { Allocation, Decision }
+import ./grid { Block }
+import ./notices { Notice }
+import ./release { Release }
+
+pub data Grant { application: Text, company: Text, blocks: Set<Block> }
+
+// Both are in priority order. The notices are listed by company.
+pub data Awards { grants: List<Grant>, notices: Map<Text, List<Notice>> }
+
+// It fails, and awards nothing, if the records have a `release.Problem`.
+pub fn award(release: Release) -> Awards {
+  claim if succeeds { are_apart(result.grants) }
+  claim if succeeds {
+    every grant in result.grants {
+      grid.is_connected(grant.blocks)
+        and release.terms.min_blocks <= grant.blocks.size <= release.terms.max_blocks
+        and not release.terms.excluded.has_any(grant.blocks)
+    }
+  }
+
+  decided = allocation.allocate(release)
+  proof allocation.does_no_harm(decided)
+  Awards { grants: grants_of(decided), notices: notices.by_company(decided) }
+}
+
+fn grants_of(decided: Allocation) -> List<Grant> {
+  claim every grant in result {
+    any decision in decided.decisions { is_grant_of(grant, decision) }
+  }
+
+  claim every decision in decided.decisions {
+    if decision.refusal is none {
+      any grant in result { is_grant_of(grant, decision) }
+    }
+  }
+
+  claim are_apart(result)
+
+  var grants = List<Grant>()
+  for rank, decision in decided.decisions {
+    invariant are_apart(grants)
+    invariant every grant in grants {
+      any done in decided.decisions[..rank] { is_grant_of(grant, done) }
+    }
+
+    if decision.refusal is not none { continue }
+    application = decision.application
+    grants.push(Grant {
+      application: application.id,
+      company: application.company,
+      blocks: decision.remainder,
+    })
+  }
+
+  grants
+}
+
+spec fn are_apart(grants: [Grant]) -> Bool {
+  every at, grant in grants {
+    every other in grants[..at] {
+      every block in grant.blocks { not other.blocks.has(block) }
+    }
+  }
+}
+
+spec fn is_grant_of(grant: Grant, decision: Decision) -> Bool {
+  decision.refusal is none
+    and grant.application == decision.application.id
+    and grant.company == decision.application.company
+    and identical(grant.blocks, decision.remainder)
+}

@@ -1,0 +1,219 @@
+// Compares `award` with a slow model, on releases of a 4 by 3 map.
+import time { Timestamp }
+import ./notices { Fate, Holder, Miss }
+import ./release { Application, Company, Terms }
+import ./samples { filed, terms_with }
+import ./verdict { OverHoldingLimit, Refusal, Split, TooLarge, TooSmall }
+
+type Applicant = acme | boreal | cobalt
+type Column = Int where 0 <= it <= 3
+type Row = Int where 0 <= it <= 2
+type Few = Int where 0 <= it <= 2
+type Several = Int where 0 <= it <= 12
+type Spot = (Column, Row)
+
+// An application for the rectangle between two corners, with the `flipped` blocks added or removed.
+data Filing { by: Applicant, day: Few, lot: u8, corners: (Spot, Spot), flipped: [Spot?; 2] }
+
+data World {
+  min_blocks_above_one: Few,
+  size_range: Several,
+  excluded: [Spot?; 2],
+  limits_and_holdings: [(Several, Few); 3],
+  filings: [Filing?; 7],
+}
+
+fn block_at(spot: Spot) -> Block { Block { column: spot.0, row: spot.1 } }
+
+fn Filing.blocks(self) -> Set<Block> {
+  (a, b) = @corners
+  var blocks = Set<Block>()
+  for row in min(a.1, b.1)..=max(a.1, b.1) {
+    for column in min(a.0, b.0)..=max(a.0, b.0) { blocks.add(Block { column, row }) }
+  }
+
+  for block in @flipped.filter_map(spot => block_at(try spot)) {
+    if not blocks.swap_remove(block) { blocks.add(block) }
+  }
+
+  blocks
+}
+
+fn World.terms(self) -> Terms {
+  var companies = Map<Text, Company>()
+  for at, (holding_limit, already_held) in @limits_and_holdings {
+    companies[Applicant.all[at].name] = Company { holding_limit, already_held }
+  }
+
+  min_blocks = 1 + @min_blocks_above_one
+  excluded = Set.of(@excluded.filter_map(spot => block_at(try spot)))
+  Terms { min_blocks, max_blocks: min_blocks + @size_range, excluded, companies }
+}
+
+// The applications by day, and then as their lots were drawn.
+fn World.queue(self) -> List<Application> {
+  var queue = List<(Int, u8, Application)>()
+  for at, slot in @filings {
+    filing = slot else continue
+    filed_at = Timestamp.from_nanos(filing.day * 86_400_000_000_000)
+    application = Application {
+      id: "E{at}",
+      company: filing.by.name,
+      filed_at,
+      blocks: filing.blocks(),
+    }
+
+    queue.push((filing.day, filing.lot, application))
+  }
+
+  queue.sorted_by(entry => (entry.0, entry.1)).map(entry => entry.2)
+}
+
+// Each day has one ballot, of the applications that `is_drawn` picks.
+fn World.release(self, is_drawn: fn(Application) -> Bool) -> Release {
+  queue = @queue()
+  var ballots = List<List<Text>>()
+  for tied in queue.chunks_by(each => each.filed_at) {
+    ballots.push(tied.filter(is_drawn).map(each => each.id))
+  }
+
+  Release { terms: @terms(), applications: queue.sorted_by(each => each.id), ballots }
+}
+
+// Each block takes the lowest label of those beside it, until the labels have settled.
+fn model_pieces(blocks: [Block]) -> List<Set<Block>> {
+  var labels = List.filled_by(blocks.size, at => at)
+  for _ in blocks {
+    for i, a in blocks {
+      for j, b in blocks {
+        if (a.column - b.column).abs() + (a.row - b.row).abs() == 1 {
+          labels[i] = min(labels[i], labels[j])
+        }
+      }
+    }
+  }
+
+  var pieces = Map<Int, Set<Block>>()
+  for at, block in blocks { pieces.get_or_insert(labels[at], Set()).add(block) }
+  pieces.values()
+}
+
+fn model_refusal(terms: Terms, company: Text, left: [Block], grants: [Grant]) -> Refusal? {
+  Terms { min_blocks, max_blocks, companies, .. } = terms
+  Company { holding_limit, already_held } = companies[company]
+  held =
+    already_held + grants.filter(grant => grant.company == company).sum(grant => grant.blocks.size)
+  pieces = model_pieces(left)
+  blocks_left = left.size
+  if pieces.is_empty() { return :nothing_left }
+  if pieces.size > 1 { return :split(Split { pieces }) }
+  if blocks_left < min_blocks { return :too_small(TooSmall { blocks_left, min_blocks }) }
+  if blocks_left > max_blocks { return :too_large(TooLarge { blocks_left, max_blocks }) }
+  if held + blocks_left <= holding_limit { return none }
+  :over_holding_limit(OverHoldingLimit { blocks_left, held, holding_limit })
+}
+
+fn model_fate(
+  terms: Terms,
+  queue: [Application],
+  grants: [Grant],
+  turn: Size,
+  block: Block,
+) -> Fate {
+  if terms.excluded.has(block) { return :excluded }
+  grant = grants.first_where(each => each.blocks.has(block)) else return :freed_and_vacant
+  holder = Holder { application: grant.application, company: grant.company }
+  earlier = queue[..turn].first_where(each => each.id == grant.application)
+    else return :freed_and_taken(holder)
+  if earlier.filed_at < queue[turn].filed_at {
+    :lost_to_earlier_filing(holder)
+  } else {
+    :lost_in_ballot(holder)
+  }
+}
+
+fn model(terms: Terms, queue: [Application]) -> Awards {
+  var grants = List<Grant>(), refusals = List<Refusal?>()
+  for each in queue {
+    left = each.blocks.keys().filter(block => {
+      not terms.excluded.has(block) and not grants.any(grant => grant.blocks.has(block))
+    })
+
+    refusal = model_refusal(terms, each.company, left, grants)
+    if refusal is none {
+      grants.push(Grant { application: each.id, company: each.company, blocks: Set.of(left) })
+    }
+
+    refusals.push(refusal)
+  }
+
+  var told = Map<Text, List<Notice>>()
+  for turn, each in queue {
+    granted = grants.first_where(grant => grant.application == each.id)?.blocks else Set<Block>()
+    missed = each.blocks.keys().filter(block => not granted.has(block)).map(block => {
+      Miss { block, fate: model_fate(terms, queue, grants, turn, block) }
+    })
+
+    told.get_or_insert(each.company, [])
+      .push(Notice { application: each.id, granted, refusal: refusals[turn], missed })
+  }
+
+  Awards { grants, notices: told }
+}
+
+test "matches the model, however the applications are listed" (world: World) {
+  var release = world.release(_ => true)
+  expected = model(world.terms(), world.queue())
+  expect award(release) == expected
+
+  release.applications.reverse()
+  expect award(release) == expected
+}
+
+fn by_id(take awards: Awards) -> Awards {
+  awards.grants.sort_by(grant => grant.application)
+  for _, edit told in awards.notices { told.sort_by(notice => notice.application) }
+  awards
+}
+
+// `queue` is an order that the missing ballots could have had.
+fn expect_no_draw_was_skipped(release: Release, queue: [Application]) {
+  awards = award(release) catch problem {
+    expect problem is :overlap_needs_ballot(_, _) | :limit_needs_ballot(_, _)
+    return
+  }
+
+  expect by_id(awards) == by_id(model(release.terms, queue))
+}
+
+test "an application is left out of a ballot only if no draw could change the result" (
+  world: World,
+  drawn: Set<Applicant>,
+) {
+  release = world.release(each => drawn.any(applicant => applicant.name == each.company))
+  expect_no_draw_was_skipped(release, world.queue())
+}
+
+// Generated filings mostly overlap, so they seldom tie over nothing but a holding limit.
+test "no draw is skipped among any three small filings" {
+  var choices = List<(Str, Int, Str)>()
+  for company in ["A", "B"] {
+    for time in 0..2 {
+      for picture in ["#", ".#", "..#", "##"] { choices.push((company, time, picture)) }
+    }
+  }
+
+  for holding_limit in 2..=4 {
+    terms = terms_with(company: Company { holding_limit, already_held: 1 })
+    for pick in 0..choices.size.pow(3) {
+      applications = List.filled_by(3, at => {
+        (company, time, picture) = choices[pick / choices.size.pow(at) % choices.size]
+        filed("{company}{at}", time, picture)
+      })
+
+      // This breaks a company's ties the opposite way from their ids.
+      queue = applications.reversed().sorted_by(each => each.filed_at)
+      expect_no_draw_was_skipped(Release { terms, applications }, queue)
+    }
+  }
+}
