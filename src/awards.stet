@@ -1,4 +1,5 @@
 // The library's entry point: `award` takes a release, and returns its grants and notices.
+import json { Json }
 import ./allocation { Allocation, Decision }
 import ./grid { Block }
 import ./notices { Notice }
@@ -7,7 +8,7 @@ import ./release { Release }
 pub data Grant { application: Text, company: Text, blocks: Set<Block> }
 
 // Both are in priority order. The notices are listed by company.
-pub data Awards { grants: List<Grant>, notices: Map<Text, List<Notice>> }
+pub data Awards is Json { grants: List<Grant>, notices: Map<Text, List<Notice>> }
 
 // It fails, and awards nothing, if the records have a `release.Problem`.
 pub fn award(release: Release) -> Awards {

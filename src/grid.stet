@@ -1,6 +1,15 @@
 // Map blocks, and how a set of them falls into connected pieces.
+import json { Json }
 
 pub data Block { column: Int, row: Int }
+
+// In JSON, a block is [column, row].
+pub Block is Json
+
+pub Block is StandIn {
+  fn stand_in(self) -> (Int, Int) { (@column, @row) }
+  fn from_stand_in(take pair: (Int, Int)) -> Block? { Block { column: pair.0, row: pair.1 } }
+}
 
 // Blocks touch if they share a side. A corner isn't enough.
 pub spec fn touches(a: Block, b: Block) -> Bool {

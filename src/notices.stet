@@ -1,4 +1,5 @@
 // What each company is told: the result of each application, and who took every block it missed.
+import json { Json }
 import ./allocation { Allocation, Decision }
 import ./grid { Block }
 import ./verdict { Refusal }
@@ -13,6 +14,8 @@ pub type Fate =
   | lost_in_ballot(Holder)
   | freed_and_taken(Holder)  // The application was refused, and a later one got the block.
   | freed_and_vacant         // The application was refused, and nobody got the block.
+
+pub Fate is Json { tag = :member("kind") }
 
 // The notice has the decision at this rank, and the true fate of each block that it didn't grant.
 pub spec fn is_full_account(notice: Notice, allocation: Allocation, rank: Int) -> Bool {

@@ -1,8 +1,9 @@
 // What the geology team supplies about a release of ground, and the ways in which it can be wrong.
+import json { Json }
 import time { Timestamp }
 import ./grid { Block }
 
-pub data Release {
+pub data Release is Json {
   terms: Terms,
   applications: List<Application>,
   // Each ballot lists the ids of applications that were filed at the same time, as they were drawn.
@@ -34,6 +35,21 @@ pub type Problem =
   | drawn_twice(id: Text)
   | overlap_needs_ballot(first: Text, second: Text)
   | limit_needs_ballot(first: Text, second: Text)
+
+pub fn Problem.message(self) -> Text {
+  match self {
+    :repeated_id(id) => "two applications have the id {id}"
+    :unknown_company(id, company) => "{id} was filed by {company}, which isn't among the companies"
+    :unknown_in_ballot(id) => "a ballot names {id}, which isn't an application"
+    :not_simultaneous(a, b) => "{a} and {b} are in one ballot, but weren't filed at the same time"
+    :drawn_twice(id) => "{id} appears twice in the ballots"
+    :overlap_needs_ballot(a, b) =>
+      "{a} and {b} were filed at the same time and overlap, so one ballot has to order them"
+    :limit_needs_ballot(a, b) =>
+      "{a} and {b} were filed at the same time by a company that asks for more than it may hold, "
+        + "so one ballot has to order them"
+  }
+}
 
 // Checks that the records refer to each other properly.
 pub fn Release.check(self) {

@@ -1,4 +1,5 @@
 // Whether an applicant can keep what's left of its application.
+import json { Json }
 import ./grid { Block, is_connected }
 import ./release { Terms }
 
@@ -9,6 +10,8 @@ pub type Refusal =
   | too_small(TooSmall)
   | too_large(TooLarge)
   | over_holding_limit(OverHoldingLimit)
+
+pub Refusal is Json { tag = :member("reason") }
 
 pub data Split { pieces: List<Set<Block>> }
 pub data TooSmall { blocks_left: Size, min_blocks: Size }
