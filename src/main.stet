@@ -5,9 +5,13 @@ import json
 import system
 import ./awards
 import ./release { Release }
+import ./report
 
 // Awards map blocks among the exploration applications in FILE, or in standard input.
-data Options { file: cli.File? }
+data Options {
+  file: cli.File?,
+  json: Bool,  // print JSON in place of the report
+}
 
 Options is cli.Cli { file as "FILE" }
 
@@ -31,7 +35,7 @@ fn main() -> u8 {
     return report_error(bad_records, problem.message())
   }
 
-  output = json.encode(awarded) + "\n"
+  output = if options.json { json.encode(awarded) + "\n" } else { report.text_of(awarded) }
   io.with_stdout(add => add(output)) catch e {
     return report_error(lost_output, "the output is incomplete: {e}")
   }

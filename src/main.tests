@@ -3,6 +3,7 @@ import tasks
 import server/scenarios { CommandResult, run_command, start_command }
 
 const example: Str = embed "../examples/copper-ridge.json"
+const example_report: Str = embed "../test/copper-ridge.txt"
 const example_awards: Str = embed "../test/copper-ridge.json"
 
 fn with_tool(scene: fn()) {
@@ -15,11 +16,17 @@ fn expect_refused(from: Str, to: Str, message: Str) {
     == CommandResult { exit_code: 1, stderr: "claims: {message}\n" }
 }
 
-test "the example's awards, from a file or standard input" with scenarios {
-  expected = CommandResult { stdout: example_awards }
+test "the example's report, from a file or standard input" with scenarios {
+  expected = CommandResult { stdout: example_report }
   with_tool(() => {
     expect run_command("release.json") == expected
     expect run_command("", input: example) == expected
+  })
+}
+
+test "the example's awards as JSON" with scenarios {
+  with_tool(() => {
+    expect run_command("release.json --json") == CommandResult { stdout: example_awards }
   })
 }
 
@@ -103,6 +110,6 @@ test "damaged input doesn't hang or crash the program" (position: u16, new_byte:
   if new_byte is some(byte) { input[index] = byte } else { input.truncate(index) }
   _ = tasks.isolated(limits: tasks.Limits { cpu: :total(1s), memory: 1 << 28 }, () => {
     records = json.decode_strict<Release>(input) catch _ { return 0 }
-    awards.award(records).grants.size catch _ { 0 }
+    report.text_of(awards.award(records)).size catch _ { 0 }
   })
 }

@@ -24,6 +24,8 @@ cat > release.json <<'END'
    {"id": "E1", "company": "Acme", "filed_at": "2027-01-04T09:00:00Z", "blocks": [[0, -1]]}]}
 END
 expect_exit 0 "$PROGRAM" release.json
+expect_text out 'E1 to Acme: (0,-1)'
+expect_exit 0 "$PROGRAM" release.json --json
 expect_text out '"grants":[{"application":"E1","company":"Acme","blocks":[[0,-1]]}]'
 
 echo '{' > broken.json

@@ -1,0 +1,74 @@
+// The awards as text for people: the grants, and then each company's notices.
+import printf
+import ./awards { Awards }
+import ./grid { Block }
+import ./notices { Fate, Holder, Notice }
+import ./verdict { Refusal }
+
+pub fn text_of(awards: Awards) -> Text {
+  var report = "Grants\n"
+  if awards.grants.is_empty() { add_line(edit report, "  none") }
+  for grant in awards.grants {
+    add_line(edit report, "  {grant.application} to {grant.company}: {listed(grant.blocks)}")
+  }
+
+  for company, told in awards.notices {
+    report.add("\n")
+    add_line(edit report, "Notice to {company}")
+    for notice in told { add_notice(edit report, notice) }
+  }
+
+  report
+}
+
+// Names come from applicants, so a line break in one mustn't forge a line of the report.
+fn add_line(edit report: Text, line: Str) { report.add("{printf.replace_control_chars(line)}\n") }
+
+fn add_notice(edit report: Text, notice: Notice) {
+  result = match notice.refusal {
+    none => "granted {counted(notice.granted.size)}"
+    some(refusal) => "refused, because {reason(refusal)}"
+  }
+
+  add_line(edit report, "  {notice.application}: {result}")
+  if notice.refusal is some(:split(split)) {
+    for piece in split.pieces { add_line(edit report, "    piece: {listed(piece)}") }
+  }
+
+  var blocks_by_fate = Map<Fate, Set<Block>>()
+  for miss in notice.missed {
+    blocks_by_fate.get_or_insert(miss.fate, Set()).add(miss.block)
+  }
+
+  for fate, blocks in blocks_by_fate {
+    add_line(edit report, "    {described(fate)}: {listed(blocks)}")
+  }
+}
+
+fn reason(refusal: Refusal) -> Text {
+  match refusal {
+    :nothing_left => "none of its blocks were open"
+    :split(why) => "what was left is in {why.pieces.size} pieces"
+    :too_small(why) => "it had {counted(why.blocks_left)} left, and the minimum is {why.min_blocks}"
+    :too_large(why) => "it had {counted(why.blocks_left)} left, and the maximum is {why.max_blocks}"
+    :over_holding_limit(why) => "{counted(why.blocks_left)} on top of {why.held} held would pass the limit of {why.holding_limit}"
+  }
+}
+
+fn described(fate: Fate) -> Text {
+  match fate {
+    :excluded => "excluded land"
+    :lost_to_earlier_filing(holder) => "taken by {named(holder)}, which was filed earlier"
+    :lost_in_ballot(holder) => "taken by {named(holder)}, which won the ballot"
+    :freed_and_taken(holder) => "freed, and then taken by {named(holder)}"
+    :freed_and_vacant => "freed, and still vacant"
+  }
+}
+
+fn named(holder: Holder) -> Text { "{holder.company}'s {holder.application}" }
+
+fn counted(blocks: Size) -> Text { blocks.with_noun("block", "blocks") }
+
+fn listed(blocks: Set<Block>) -> Text {
+  blocks.map(block => "({block.column},{block.row})").join(" ")
+}

@@ -1,0 +1,28 @@
+import ./release { Application, Release }
+import ./samples { filed, terms_with }
+
+fn report_on(take applications: List<Application>) -> Text {
+  text_of(awards.award(Release { terms: terms_with(min_blocks: 2, max_blocks: 3), applications }))
+}
+
+test "a release with no grants says so" { expect report_on([]) == "Grants\n  none\n" }
+
+test "refusals for size give their numbers" {
+  expect report_on([filed("A1", 0, "#"), filed("A2", 1, "####"), filed("A3", 2, "")]) == """
+    Grants
+      none
+
+    Notice to A
+      A1: refused, because it had 1 block left, and the minimum is 2
+        freed, and still vacant: (0,0)
+      A2: refused, because it had 4 blocks left, and the maximum is 3
+        freed, and still vacant: (0,0) (1,0) (2,0) (3,0)
+      A3: refused, because none of its blocks were open
+
+    """
+}
+
+test "a name can't forge a line" {
+  report = report_on([filed("A1\n  B1", 0, "##")])
+  expect report.lines().size == report_on([filed("A1", 0, "##")]).lines().size
+}
