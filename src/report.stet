@@ -67,7 +67,9 @@ fn described(fate: Fate) -> Text {
 
 fn named(holder: Holder) -> Text { "{holder.company}'s {holder.application}" }
 
-fn counted(blocks: Size) -> Text { blocks.with_noun("block", "blocks") }
+fn counted(blocks: Size) -> Text {
+  if blocks == 1 { "1 block" } else { "{blocks} blocks" }
+}
 
 fn listed(blocks: Set<Block>) -> Text {
   blocks.map(block => "({block.column},{block.row})").join(" ")

@@ -1,0 +1,48 @@
+#!/bin/sh
+# Runs the built program on a million blocks, in the shapes that could make it slow.
+set -eu
+
+# Runs the awk statements, which call apply(), and reports on the release that they make.
+# Application n is filed by company n % 1000, and one ballot draws them all in reverse.
+report_on() {
+  awk '
+    function apply(left, width, height, only_even,    x, y, comma) {
+      printf "%s{\"id\":\"E%d\",\"company\":\"C%d\",", (n ? "," : ""), n, n % 1000
+      printf "\"filed_at\":\"2027-01-04T09:00:00Z\",\"blocks\":["
+      for (y = 0; y < height; y++) for (x = left; x < left + width; x++) {
+        if (only_even && (x + y) % 2) continue
+        printf "%s[%d,%d]", comma, x, y
+        comma = ","
+      }
+      print "]}"
+      n++
+    }
+    BEGIN {
+      printf "{\"terms\":{\"min_blocks\":6,\"max_blocks\":1000000,\"companies\":{"
+      for (c = 0; c < 1000; c++) printf "%s\"C%d\":{\"holding_limit\":1000000}", (c ? "," : ""), c
+      printf "}},\"applications\":["
+      '"$1"'
+      printf "],\"ballots\":[["
+      while (n--) printf "\"E%d\"%s", n, (n ? "," : "")
+      print "]]}"
+    }' > release.json
+  "$PROGRAM" release.json > out
+}
+
+expect_lines() {
+  found=$(grep -cF -- "$2" out || true)
+  [ "$found" = "$1" ] || { echo "expected $1 lines with '$2', but got $found"; exit 1; }
+}
+
+# One application for the whole map.
+report_on 'apply(0, 1000, 1000)'
+expect_lines 1 'granted 1000000 blocks'
+
+# A checkerboard, in which every block is a piece.
+report_on 'apply(0, 2000, 1000, 1)'
+expect_lines 1000000 'piece: '
+
+# A chain in which each application half covers the next, so every second one is left too small.
+report_on 'for (i = 0; i < 100000; i++) apply(i, 2, 5)'
+expect_lines 50000 'granted 10 blocks'
+expect_lines 50000 'refused, because it had 5 blocks left'
