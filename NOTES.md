@@ -21,3 +21,20 @@
 6. A later applicant gets a contested block only when each earlier one has a recorded reason for
    being unable to keep it, and that reason is true.
 7. Each company is told who took every block that it missed.
+
+## Other rules
+- Only the remainder is judged. An application that was too large or in pieces as filed is granted
+  if what's left of it passes, and one with no blocks is refused as having nothing left.
+- If several reasons apply, the first of these is recorded: nothing left, split, too small, too
+  large, over the holding limit.
+- A refusal is final, and uses up none of the company's holding limit.
+- A company's own applications compete with each other like anyone else's.
+- Filings are simultaneous only if their times agree to the nanosecond, in whatever time zone.
+- Ids and company names are matched exactly, including their case.
+- These stop the whole release: a repeated id, an unlisted company, a missing ballot, and a ballot
+  that names an unknown id, repeats one from any ballot, or mixes filing times. In the command, so do
+  an unknown field and a block that's repeated in one list. Only the first fault is reported.
+- Results are in priority order. Simultaneous filings follow the ballots as they're listed, and those
+  in no ballot come last, by id. Blocks keep the order that their application gave them.
+- A company that filed nothing gets no notice.
+- Ground that's already held has to be listed as excluded, since `already_held` is only a count.
