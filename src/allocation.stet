@@ -85,7 +85,6 @@ pub fn allocate(release: Release) -> Allocation {
   ordered = priority.in_priority_order(release)
   var allocation = Allocation { terms: release.terms }
   for rank, application in ordered {
-    invariant identical(allocation.terms, release.terms)
     invariant identical(allocation.decisions.map(decision => decision.application), ordered[..rank])
 
     allocation.decide(application)

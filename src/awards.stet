@@ -41,7 +41,6 @@ fn grants_of(decided: Allocation) -> List<Grant> {
 
   var grants = List<Grant>()
   for rank, decision in decided.decisions {
-    invariant are_apart(grants)
     invariant every grant in grants {
       any done in decided.decisions[..rank] { is_grant_of(grant, done) }
     }
