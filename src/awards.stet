@@ -12,6 +12,15 @@ pub data Awards is Json { grants: List<Grant>, notices: Map<Text, List<Notice>> 
 
 // It fails, and awards nothing, if the records have a `release.Problem`.
 pub fn award(release: Release) -> Awards {
+  // The result is the allocation's, so what's claimed of its grants and notices holds here too.
+  claim if succeeds {
+    identical(result.grants, grants_of(allocation.allocate(release)))
+  }
+
+  claim if succeeds {
+    identical(result.notices, notices.by_company(allocation.allocate(release)))
+  }
+
   claim if succeeds { are_apart(result.grants) }
   claim if succeeds {
     every grant in result.grants {
