@@ -15,6 +15,14 @@ pub fn drawn(picture: Str) -> Set<Block> {
   ground
 }
 
+// Returns the blocks of a list such as "(2,0) (-1,0)", in that order.
+pub fn written(list: Str) -> Set<Block> {
+  Set.of(list.words().map(word => {
+    numbers = word.trim_prefix("(").trim_suffix(")").split(',').filter_map(part => part.to_int())
+    Block { column: numbers[0], row: numbers[1] }
+  }))
+}
+
 // The id's first letter is the company, so "A1" and "A2" are both filed by "A".
 pub fn filed(id: Str, nanosecond: Int, picture: Str) -> Application {
   Application {
