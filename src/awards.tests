@@ -1,7 +1,9 @@
 // Compares `award` with a slow model, on releases of a 4 by 3 map.
+import random
 import time { Timestamp }
 import ./notices { Fate, Holder, Miss }
 import ./release { Application, Company, Terms }
+import ./report
 import ./samples { filed, terms_with }
 import ./verdict { OverHoldingLimit, Refusal, Split, TooLarge, TooSmall }
 
@@ -13,7 +15,14 @@ type Several = Int where 0 <= it <= 12
 type Spot = (Column, Row)
 
 // An application for the rectangle between two corners, with the `flipped` blocks added or removed.
-data Filing { by: Applicant, day: Few, lot: u8, corners: (Spot, Spot), flipped: [Spot?; 2] }
+data Filing {
+  by: Applicant,
+  day: Few,
+  lot: u8,
+  corners: (Spot, Spot),
+  flipped: [Spot?; 2],
+  shuffle_seed: u8?,
+}
 
 data World {
   min_blocks_above_one: Few,
@@ -36,7 +45,9 @@ fn Filing.blocks(self) -> Set<Block> {
     if not blocks.swap_remove(block) { blocks.add(block) }
   }
 
-  blocks
+  var rng = random.new(@shuffle_seed else return blocks), shuffled = blocks.keys()
+  rng.shuffle(edit shuffled)
+  Set.of(shuffled)
 }
 
 fn World.terms(self) -> Terms {
@@ -161,13 +172,19 @@ fn model(terms: Terms, queue: [Application]) -> Awards {
   Awards { grants, notices: told }
 }
 
+// `==` ignores the order of every Set and Map, but their JSON shows it.
+fn expect_same(actual: Awards, expected: Awards) {
+  expect actual == expected
+  expect json.encode(actual) == json.encode(expected)
+}
+
 test "matches the model, however the applications are listed" (world: World) {
   var release = world.release(_ => true)
   expected = model(world.terms(), world.queue())
-  expect award(release) == expected
+  expect_same(award(release), expected)
 
   release.applications.reverse()
-  expect award(release) == expected
+  expect_same(award(release), expected)
 }
 
 fn by_id(take awards: Awards) -> Awards {
@@ -215,5 +232,24 @@ test "no draw is skipped among any three small filings" {
       queue = applications.reversed().sorted_by(each => each.filed_at)
       expect_no_draw_was_skipped(Release { terms, applications }, queue)
     }
+  }
+}
+
+fn shown(block: Block) -> Text { "({block.column},{block.row})" }
+
+test "every list in the report is in the order of the JSON that was filed" (world: World) {
+  release = world.release(_ => true)
+  text = report.text_of(award(json.decode_strict<Release>(json.encode(release))))
+
+  // A line's blocks belong to the last application that began a line.
+  var as_filed = List<Text>()
+  for line in text.lines() {
+    words = line.words().map(word => copy word.trim_suffix(":"))
+    if release.applications.first_where(each => words.first() == each.id) is some(application) {
+      as_filed = application.blocks.map(shown)
+    }
+
+    listed = words.filter(word => word.starts_with("("))
+    expect listed == as_filed.filter(block => listed.has(block))
   }
 }
