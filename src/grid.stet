@@ -36,13 +36,23 @@ pub spec fn is_connected(ground: Set<Block>) -> Bool {
   }
 }
 
-// No clean cut of the ground parts a block of `piece` from `start`.
-spec fn stays_with(ground: Set<Block>, start: Block, piece: Set<Block>) -> Bool {
-  every side: Set<Block> {
-    if is_clean_cut(ground, side) {
-      every block in piece { side.has(block) == side.has(start) }
+// The piece is a connected part of the ground, and touches none of the rest.
+spec fn is_piece_of(piece: Set<Block>, ground: Set<Block>) -> Bool {
+  not piece.is_empty()
+    and ground.has_all(piece)
+    and is_connected(piece)
+    and is_clean_cut(ground, piece)
+}
+
+// Each block of the ground is in exactly one of these pieces.
+pub spec fn are_pieces_of(parts: [Set<Block>], ground: Set<Block>) -> Bool {
+  (every piece in parts { is_piece_of(piece, ground) })
+    and (every block in ground {
+      any piece in parts { piece.has(block) }
+    })
+    and every at, piece in parts {
+      every other in parts[..at] { not piece.has_any(other) }
     }
-  }
 }
 
 spec fn has_all_around(ground: Set<Block>, piece: Set<Block>, block: Block) -> Bool {
@@ -65,19 +75,18 @@ fn Block.neighbors(self) -> List<Block> {
 // Returns all of the ground that can be reached from `start` without leaving it.
 fn piece_around(ground: Set<Block>, start: Block) -> Set<Block> {
   proved require ground.has(start)
-  claim result.has(start) and ground.has_all(result)
-  claim is_clean_cut(ground, result) and stays_with(ground, start, result)
+  claim result.has(start) and is_piece_of(result, ground)
 
   var piece = Set.of([start]), unexplored: List<Block> = [start]
   while not unexplored.is_empty() {
-    invariant piece.has(start) and ground.has_all(piece) and stays_with(ground, start, piece)
+    invariant piece.has(start) and ground.has_all(piece) and is_connected(piece)
     invariant every block in unexplored { piece.has(block) }
     invariant every a in piece { unexplored.has(a) or has_all_around(ground, piece, a) }
 
     block = unexplored.pop() else panic("the list isn't empty")
     around = block.neighbors()
     for at, next in around {
-      invariant piece.has(start) and ground.has_all(piece) and stays_with(ground, start, piece)
+      invariant piece.has(start) and ground.has_all(piece) and is_connected(piece)
       invariant piece.has(block) and every waiting in unexplored { piece.has(waiting) }
       invariant every a in piece {
         a == block or unexplored.has(a) or has_all_around(ground, piece, a)
@@ -96,23 +105,21 @@ fn piece_around(ground: Set<Block>, start: Block) -> Set<Block> {
 // Splits the ground into its connected pieces, in the order that the ground first mentions them.
 pub fn pieces(ground: Set<Block>) -> List<Set<Block>> {
   claim (result.size <= 1) == is_connected(ground)
+  claim are_pieces_of(result, ground)
 
   var found = List<Set<Block>>(), seen = Set<Block>()
-  spec var first = Block { column: 0, row: 0 }
   for block in ground {
     invariant every done in ground { _rest.has(done) or seen.has(done) }
-    invariant if found.size == 0 { seen.is_empty() }
-    invariant if found.size == 1 {
-      ground.has(first)
-        and seen.has(first)
-        and is_clean_cut(ground, seen)
-        and stays_with(ground, first, seen)
+    invariant every piece in found { is_piece_of(piece, ground) and seen.has_all(piece) }
+    invariant every done in seen {
+      any piece in found { piece.has(done) }
     }
 
-    invariant if found.size > 1 { not is_connected(ground) }
+    invariant every at, piece in found {
+      every other in found[..at] { not piece.has_any(other) }
+    }
 
     if seen.has(block) { continue }
-    spec first = block
     piece = piece_around(ground, block)
     seen.add_all(piece)
     found.push(piece)
