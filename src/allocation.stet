@@ -61,6 +61,7 @@ spec fn follows_the_rules(terms: Terms, earlier: [Decision], decision: Decision)
   company = terms.companies.get(name) else return false
   held = company.already_held + granted_to(name, earlier)
   has_the_open_ground(terms, earlier, decision)
+    and grid.is_in_order_of(decision.remainder.keys(), decision.application.blocks)
     and verdict.is_right(decision.refusal, terms, decision.remainder, held, company.holding_limit)
 }
 

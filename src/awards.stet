@@ -30,6 +30,15 @@ pub fn award(release: Release) -> Awards {
     }
   }
 
+  // A grant lists its blocks in the order that its application gave them.
+  claim if succeeds {
+    every grant in result.grants {
+      any filed in release.applications {
+        filed.id == grant.application and grid.is_in_order_of(grant.blocks.keys(), filed.blocks)
+      }
+    }
+  }
+
   decided = allocation.allocate(release)
   proof allocation.does_no_harm(decided)
   Awards { grants: grants_of(decided), notices: notices.by_company(decided) }

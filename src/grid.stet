@@ -36,6 +36,19 @@ pub spec fn is_connected(ground: Set<Block>) -> Bool {
   }
 }
 
+// The list has both blocks, and has `a` first.
+spec fn comes_before(list: Set<Block>, a: Block, b: Block) -> Bool {
+  list.position(a) is some(first) and list.position(b) is some(second) and first < second
+}
+
+// The blocks are all from the list, and in its order. `==` can't say so, as it ignores a Set's
+// order.
+pub spec fn is_in_order_of(blocks: [Block], list: Set<Block>) -> Bool {
+  every at, block in blocks {
+    list.has(block) and every earlier in blocks[..at] { comes_before(list, earlier, block) }
+  }
+}
+
 // The piece is a connected part of the ground, and touches none of the rest.
 spec fn is_piece_of(piece: Set<Block>, ground: Set<Block>) -> Bool {
   not piece.is_empty()
@@ -53,6 +66,28 @@ pub spec fn are_pieces_of(parts: [Set<Block>], ground: Set<Block>) -> Bool {
     and every at, piece in parts {
       every other in parts[..at] { not piece.has_any(other) }
     }
+}
+
+// Each piece keeps the ground's order, and the pieces are in the order of their first blocks.
+pub spec fn are_in_order_of(parts: [Set<Block>], ground: Set<Block>) -> Bool {
+  every at, piece in parts {
+    is_in_order_of(piece.keys(), ground) and every other in parts[..at] {
+      piece.keys().first() is some(later)
+        and other.keys().first() is some(earlier)
+        and comes_before(ground, earlier, later)
+    }
+  }
+}
+
+pub proof fn order_carries_over(parts: [Set<Block>], ground: Set<Block>, list: Set<Block>) {
+  require are_in_order_of(parts, ground), is_in_order_of(ground.keys(), list)
+  claim are_in_order_of(parts, list)
+
+  prove every a: Block {
+    every b: Block {
+      if comes_before(ground, a, b) { comes_before(list, a, b) }
+    }
+  }
 }
 
 spec fn has_all_around(ground: Set<Block>, piece: Set<Block>, block: Block) -> Bool {
@@ -106,6 +141,7 @@ fn piece_around(ground: Set<Block>, start: Block) -> Set<Block> {
 pub fn pieces(ground: Set<Block>) -> List<Set<Block>> {
   claim (result.size <= 1) == is_connected(ground)
   claim are_pieces_of(result, ground)
+  claim are_in_order_of(result, ground)
 
   var found = List<Set<Block>>(), seen = Set<Block>()
   for block in ground {

@@ -27,7 +27,15 @@ pub spec fn is_full_account(notice: Notice, allocation: Allocation, rank: Int) -
       (any miss in notice.missed { miss.block == block })
         == (decision.application.blocks.has(block) and not decision.grants(block))
     })
-    and every miss in notice.missed { is_true_fate(miss.fate, allocation, rank, miss.block) }
+    and (every miss in notice.missed { is_true_fate(miss.fate, allocation, rank, miss.block) })
+    and is_in_filed_order(notice, decision.application.blocks)
+}
+
+// Every list of blocks in the notice is in the order that the application gave them.
+spec fn is_in_filed_order(notice: Notice, filed: Set<Block>) -> Bool {
+  grid.is_in_order_of(notice.granted.keys(), filed)
+    and grid.is_in_order_of(notice.missed.map(miss => miss.block), filed)
+    and if notice.refusal is some(:split(split)) { grid.are_in_order_of(split.pieces, filed) }
 }
 
 spec fn is_true_fate(fate: Fate, allocation: Allocation, rank: Int, block: Block) -> Bool {
@@ -76,8 +84,16 @@ fn notice_of(allocation: Allocation, rank: Size) -> Notice {
 
   decision = allocation.decisions[rank]
   granted = if decision.refusal is none { decision.remainder } else { Set<Block>() }
-  missed = decision.application.blocks.difference(granted)
+  missed = decision.application.blocks.keys()
+    .filter(block => not granted.has(block))
     .map(block => { Miss { block, fate: fate_of(allocation, rank, block) } })
+
+  prove grid.is_in_order_of(decision.remainder.keys(), decision.application.blocks)
+  prove grid.is_in_order_of(granted.keys(), decision.application.blocks)
+  prove grid.is_in_order_of(missed.map(miss => miss.block), decision.application.blocks)
+  proof if decision.refusal is some(:split(split)) {
+    grid.order_carries_over(split.pieces, decision.remainder, decision.application.blocks)
+  }
 
   Notice { application: decision.application.id, granted, refusal: decision.refusal, missed }
 }

@@ -33,7 +33,9 @@ pub spec fn is_right(
       and terms.min_blocks <= size <= terms.max_blocks
       and held + size <= holding_limit
     some(:nothing_left) => size == 0
-    some(:split(why)) => not is_connected(remainder) and grid.are_pieces_of(why.pieces, remainder)
+    some(:split(why)) => not is_connected(remainder)
+      and grid.are_pieces_of(why.pieces, remainder)
+      and grid.are_in_order_of(why.pieces, remainder)
     some(:too_small(why)) => why.blocks_left == size < terms.min_blocks == why.min_blocks
     some(:too_large(why)) => why.blocks_left == size > terms.max_blocks == why.max_blocks
     some(:over_holding_limit(why)) => held + size > holding_limit
