@@ -137,6 +137,18 @@ fn piece_around(ground: Set<Block>, start: Block) -> Set<Block> {
   piece
 }
 
+// Returns the same blocks in the ground's order. Filtering the ground for each piece would be slow
+// when there are many, and `intersection` has no claim about its order.
+fn reordered(piece: Set<Block>, ground: Set<Block>) -> Set<Block> {
+  proved require ground.has_all(piece)
+  claim every block: Block { result.has(block) == piece.has(block) }
+  claim is_in_order_of(result.keys(), ground)
+
+  var positions = piece.map(block => ground.position(block) else panic("the ground has the piece"))
+  positions.sort()
+  Set.of(positions.map(at => ground.key_at(at)))
+}
+
 // Splits the ground into its connected pieces, in the order that the ground first mentions them.
 pub fn pieces(ground: Set<Block>) -> List<Set<Block>> {
   claim (result.size <= 1) == is_connected(ground)
@@ -155,8 +167,17 @@ pub fn pieces(ground: Set<Block>) -> List<Set<Block>> {
       every other in found[..at] { not piece.has_any(other) }
     }
 
+    invariant are_in_order_of(found, ground)
+    invariant every piece in found { piece.keys().first() is some(first) and not _rest.has(first) }
+
     if seen.has(block) { continue }
-    piece = piece_around(ground, block)
+    reached = piece_around(ground, block)
+    prove not reached.has_any(seen)
+    piece = reordered(reached, ground)
+    prove is_piece_of(piece, ground)
+    prove not piece.has_any(seen)
+    prove every member in piece { member == block or comes_before(ground, block, member) }
+    prove piece.keys().first() == block
     seen.add_all(piece)
     found.push(piece)
   }

@@ -6,11 +6,12 @@ set -eu
 # Application n is filed by company n % 1000, and one ballot draws them all in reverse.
 report_on() {
   awk '
-    function apply(left, width, height, only_even,    x, y, comma) {
+    function apply(left, width, height, only_even, gap,    x, y, comma) {
       printf "%s{\"id\":\"E%d\",\"company\":\"C%d\",", (n ? "," : ""), n, n % 1000
       printf "\"filed_at\":\"2027-01-04T09:00:00Z\",\"blocks\":["
       for (y = 0; y < height; y++) for (x = left; x < left + width; x++) {
         if (only_even && (x + y) % 2) continue
+        if (gap && x == gap) continue
         printf "%s[%d,%d]", comma, x, y
         comma = ","
       }
@@ -41,6 +42,17 @@ expect_lines 1 'granted 1000000 blocks'
 # A checkerboard, in which every block is a piece.
 report_on 'apply(0, 2000, 1000, 1)'
 expect_lines 1000000 'piece: '
+
+# Two halves that were filed together row by row, so each is listed row by row.
+report_on 'apply(0, 1001, 1000, 0, 500)'
+awk 'BEGIN {
+  for (left = 0; left <= 501; left += 501) {
+    printf "    piece:"
+    for (y = 0; y < 1000; y++) for (x = left; x < left + 500; x++) printf " (%d,%d)", x, y
+    print ""
+  }
+}' > expected
+grep -F 'piece: ' out | cmp - expected
 
 # A chain in which each application half covers the next, so every second one is left too small.
 report_on 'for (i = 0; i < 100000; i++) apply(i, 2, 5)'
