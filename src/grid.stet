@@ -79,15 +79,11 @@ pub spec fn are_in_order_of(parts: [Set<Block>], ground: Set<Block>) -> Bool {
   }
 }
 
+// Pieces that keep the order of the ground also keep that of a list which the ground was taken
+// from.
 pub proof fn order_carries_over(parts: [Set<Block>], ground: Set<Block>, list: Set<Block>) {
   require are_in_order_of(parts, ground), is_in_order_of(ground.keys(), list)
   claim are_in_order_of(parts, list)
-
-  prove every a: Block {
-    every b: Block {
-      if comes_before(ground, a, b) { comes_before(list, a, b) }
-    }
-  }
 }
 
 spec fn has_all_around(ground: Set<Block>, piece: Set<Block>, block: Block) -> Bool {
