@@ -1,16 +1,7 @@
 # Notes
 
 ## Open questions about the spec
-1. **Does an application that breaks into pieces keep one of them?** No. The spec frees a failed
-   remainder and gives no way to choose a piece, so all of it is freed. This means that losing one
-   block can cost an applicant the rest.
-2. **Is a remainder that is over a size or holding limit trimmed to fit?** No, for the same reason.
-   It is refused whole.
-3. **What does a holding limit count?** Blocks for each company: those that it already holds, plus
-   all of its grants in this release.
-4. **Do blocks that meet at a corner connect?** No. They have to share a side.
-5. **What if simultaneous rivals have no ballot?** Nothing is awarded, and the error names two of
-   them. The program never draws a ballot or breaks such a tie by itself.
+None.
 
 ## Rules that must always hold
 1. No block is granted twice.
@@ -21,8 +12,19 @@
 6. A later applicant gets a contested block only when each earlier one has a recorded reason for
    being unable to keep it, and that reason is true.
 7. Each company is told who took every block that it missed.
+8. Every list of an application's blocks, whether granted, missed or in a piece, is in the order that
+   the application gave them.
+9. A refusal's pieces hold each block of the remainder exactly once. Each is connected, and no two
+   share a side.
 
 ## Other rules
+- A split remainder is refused whole, and keeps none of its pieces.
+- A remainder that's over a size or holding limit is refused whole, and isn't trimmed to fit.
+- A holding limit counts a company's blocks: those that it already holds, plus all of its grants in
+  this release.
+- Blocks connect only if they share a side. Corners don't connect.
+- If simultaneous rivals have no ballot, nothing is awarded, and the error names two of them. The
+  program never draws a ballot or breaks such a tie by itself.
 - Only the remainder is judged. An application that was too large or in pieces as filed is granted
   if what's left of it passes, and one with no blocks is refused as having nothing left.
 - If several reasons apply, the first of these is recorded: nothing left, split, too small, too
@@ -35,6 +37,8 @@
   that names an unknown id, repeats one from any ballot, or mixes filing times. In the command, so do
   an unknown field and a block that's repeated in one list. Only the first fault is reported.
 - Results are in priority order. Simultaneous filings follow the ballots as they're listed, and those
-  in no ballot come last, by id. Blocks keep the order that their application gave them.
+  in no ballot come last, by id.
+- A refusal's pieces are in the order in which the application first mentions a block of each.
+- The report has a line of missed blocks for each fate, and each line keeps the application's order.
 - A company that filed nothing gets no notice.
 - Ground that's already held has to be listed as excluded, since `already_held` is only a count.

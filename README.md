@@ -7,7 +7,7 @@ Applications are taken in order of filing time, and recorded ballots settle ties
 *remainder* is what it asked for, less excluded land and blocks that are already granted. The
 remainder is granted whole if it's one connected piece, is within the size limits, and keeps the
 company within its holding limit. Otherwise it's refused with a reason, and freed for later
-applicants. NOTES.md has the choices that the spec left open.
+applicants. NOTES.md has the rules in full.
 
 ## The command
 
@@ -82,11 +82,15 @@ For every release that the library decides:
   applicant gets a contested block only when every earlier one was refused in that way.
 - Each application has a notice for its company, which lists exactly the blocks that it missed. For
   each, it truly says who got it, or that it's excluded or still vacant.
+- When a remainder is refused as split, its pieces hold each of its blocks exactly once. Each piece
+  is connected, and no two share a side.
+- Granted blocks, missed blocks and each piece's blocks are in the order that the application gave
+  them. The pieces are in the order in which it first mentions a block of each.
 
 ## What's only tested
 - That faulty records are refused and sound ones accepted. That includes noticing a missing ballot,
   and so also that a block "lost in a ballot" did have one.
-- The pieces that a refusal lists, which reason is recorded when several are true, and that a company
-  gets no notices but its own. These are compared with a slow model on generated releases, as the
-  whole result is.
-- Reading and writing JSON, the report's text, the exit codes, and that nothing crashes.
+- Which reason is recorded when several are true, and that a company gets no notices but its own.
+  These are compared with a slow model on generated releases, as the whole result is.
+- Reading and writing JSON and the report's text, including that they keep the blocks in order.
+- The exit codes, and that nothing crashes.
