@@ -18,8 +18,8 @@ pub data TooSmall { blocks_left: Size, min_blocks: Size }
 pub data TooLarge { blocks_left: Size, max_blocks: Size }
 pub data OverHoldingLimit { blocks_left: Size, held: Size, holding_limit: Size }
 
-// A verdict is right if it grants a remainder that meets every condition, or else gives a reason
-// that's true. `held` is the number of blocks that the company holds when its turn comes.
+// A verdict is right if it grants a remainder that meets every condition, or else gives the first
+// reason that's true. `held` is the number of blocks that the company holds when its turn comes.
 pub spec fn is_right(
   verdict: Refusal?,
   terms: Terms,
@@ -28,17 +28,22 @@ pub spec fn is_right(
   holding_limit: Int,
 ) -> Bool {
   size = remainder.size
+  is_one_piece = size > 0 and is_connected(remainder)
+  is_of_legal_size = terms.min_blocks <= size <= terms.max_blocks
   match verdict {
-    none => is_connected(remainder)
-      and terms.min_blocks <= size <= terms.max_blocks
-      and held + size <= holding_limit
+    none => is_one_piece and is_of_legal_size and held + size <= holding_limit
     some(:nothing_left) => size == 0
-    some(:split(why)) => not is_connected(remainder)
+    some(:split(why)) => size > 0
+      and not is_connected(remainder)
       and grid.are_pieces_of(why.pieces, remainder)
       and grid.are_in_order_of(why.pieces, remainder)
-    some(:too_small(why)) => why.blocks_left == size < terms.min_blocks == why.min_blocks
-    some(:too_large(why)) => why.blocks_left == size > terms.max_blocks == why.max_blocks
-    some(:over_holding_limit(why)) => held + size > holding_limit
+    some(:too_small(why)) =>
+      is_one_piece and why.blocks_left == size < terms.min_blocks == why.min_blocks
+    some(:too_large(why)) =>
+      is_one_piece and why.blocks_left == size > terms.max_blocks == why.max_blocks
+    some(:over_holding_limit(why)) => is_one_piece
+      and is_of_legal_size
+      and held + size > holding_limit
       and why.blocks_left == size
       and why.held == held
       and why.holding_limit == holding_limit

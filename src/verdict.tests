@@ -24,6 +24,8 @@ test "a company may reach its holding limit, but not pass it" {
 }
 
 test "the first reason that applies is recorded" {
+  expect judge("", held: 11) == :nothing_left
+  expect refusal_for(terms_with(min_blocks: 3), drawn("#.#"), 0, 10) is some(:split(_))
   expect judge("###.###", held: 10) is some(:split(_))
   expect judge("#", held: 10) is some(:too_small(_))
   expect judge("#####", held: 10) is some(:too_large(_))
