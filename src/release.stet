@@ -1,6 +1,7 @@
 // What the geology team supplies about a release of ground, and the ways in which it can be wrong.
 import json { Json }
 import time { Timestamp }
+import ./faults
 import ./grid { Block }
 
 pub data Release is Json {
@@ -53,12 +54,14 @@ pub fn Problem.message(self) -> Text {
 
 // Checks that the records refer to each other properly.
 pub fn Release.check(self) {
-  claim if succeeds {
-    every application in @applications { @terms.companies.has(application.company) }
-  }
+  claim succeeds == faults.is_consistent(self)
+  claim if fails problem { faults.is_true(problem, self) }
 
   var filing_times = Map<Text, Timestamp>()
-  for application in @applications {
+  for at, application in @applications {
+    invariant faults.has_distinct_ids(@applications[..at])
+    invariant are_times_of(filing_times, @applications[..at])
+
     id = application.id
     if filing_times.has(id) { fail Problem.repeated_id(id) }
     filing_times[id] = application.filed_at
@@ -69,11 +72,22 @@ pub fn Release.check(self) {
     }
   }
 
-  for ballot in @ballots { check_ballot(ballot, filing_times) }
+  for ballot in @ballots { @check_ballot(ballot, filing_times) }
+}
+
+spec fn are_times_of(filing_times: Map<Text, Timestamp>, applications: [Application]) -> Bool {
+  (every filed in applications { filing_times.get(filed.id) == filed.filed_at })
+    and every id, _ in filing_times {
+      any filed in applications { filed.id == id }
+    }
 }
 
 // A ballot among different filing times means that either it or a time was recorded wrongly.
-fn check_ballot(ballot: [Text], filing_times: Map<Text, Timestamp>) {
+fn Release.check_ballot(self, ballot: [Text], filing_times: Map<Text, Timestamp>) {
+  proved require @ballots.has(ballot), are_times_of(filing_times, @applications)
+  claim succeeds == faults.is_of_one_time(ballot, @applications)
+  claim if fails problem { faults.is_true(problem, self) }
+
   for id in ballot {
     filed_at = filing_times.get(id) else fail Problem.unknown_in_ballot(id)
     if filing_times.get(ballot[0]) != filed_at { fail Problem.not_simultaneous(ballot[0], id) }
