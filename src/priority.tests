@@ -34,6 +34,17 @@ test "separate contests can have separate ballots" {
   ) == "B1 A1 A2 C1"
 }
 
+test "simultaneous filings follow the ballots as listed, and the rest come last by id" {
+  tied = [
+    filed("B2", 0, ""),
+    filed("C1", 0, ""),
+    filed("A2", 0, ""),
+    filed("B1", 0, ""),
+    filed("A10", 0, ""),
+  ]
+  expect order(copy tied, [["C1"], [], ["B2", "B1"]]) == "C1 B2 B1 A10 A2"
+}
+
 test "filings that only overlap on excluded land need no ballot" {
   expect order([filed("B1", 0, "##"), filed("A1", 0, ".##")], terms: terms_with(excluded: ".#"))
     == "A1 B1"
