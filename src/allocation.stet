@@ -1,4 +1,5 @@
 // Awards a release's blocks, one application at a time.
+import ./faults
 import ./grid { Block, is_connected }
 import ./priority
 import ./release { Application, Release, Terms }
@@ -76,6 +77,8 @@ spec fn has_the_open_ground(terms: Terms, earlier: [Decision], decision: Decisio
 
 // Decides every application. It fails, and awards nothing, if the records have a `release.Problem`.
 pub fn allocate(release: Release) -> Allocation {
+  claim succeeds == faults.is_sound(release)
+  claim if fails problem { faults.is_true(problem, release) }
   claim if succeeds {
     considered = result.decisions.map(decision => decision.application)
     identical(result.terms, release.terms)

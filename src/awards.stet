@@ -1,6 +1,7 @@
 // The library's entry point: `award` takes a release, and returns its grants and notices.
 import json { Json }
 import ./allocation { Allocation, Decision }
+import ./faults
 import ./grid { Block }
 import ./notices { Notice }
 import ./release { Release }
@@ -12,6 +13,9 @@ pub data Awards is Json { grants: List<Grant>, notices: Map<Text, List<Notice>> 
 
 // It fails, and awards nothing, if the records have a `release.Problem`.
 pub fn award(release: Release) -> Awards {
+  claim succeeds == faults.is_sound(release)
+  claim if fails problem { faults.is_true(problem, release) }
+
   // The result is the allocation's, so what's claimed of its grants and notices holds here too.
   claim if succeeds {
     identical(result.grants, grants_of(allocation.allocate(release)))

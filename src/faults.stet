@@ -2,6 +2,25 @@
 // Only claims use this. It shares no code with the checks that it judges.
 import ./release { Application, Problem, Release, Terms }
 
+// These are the releases that have to be decided.
+pub spec fn is_sound(release: Release) -> Bool {
+  is_consistent(release)
+    and (every ballot in release.ballots {
+      every id in ballot { not is_drawn_twice(id, release.ballots) }
+    })
+    and has_every_ballot(release)
+}
+
+pub spec fn has_every_ballot(release: Release) -> Bool {
+  every a in release.applications {
+    every b in release.applications {
+      if is_undrawn_tie(a, b, release.ballots) {
+        not overlap(a, b, release.terms) and not share_a_limit(a, b, release)
+      }
+    }
+  }
+}
+
 pub spec fn has_distinct_ids(applications: [Application]) -> Bool {
   every at, application in applications {
     every other in applications[..at] { other.id != application.id }
@@ -102,4 +121,8 @@ pub spec fn is_true(problem: Problem, release: Release) -> Bool {
       }
     }
   }
+}
+
+pub proof fn sound_records_have_no_problem(problem: Problem, release: Release) {
+  claim if is_true(problem, release) { not is_sound(release) }
 }

@@ -1,4 +1,5 @@
 // The order in which applications are considered: by filing time, and then by ballot.
+import time { Timestamp }
 import ./faults
 import ./grid { Block }
 import ./release { Application, Problem, Release, Terms }
@@ -35,6 +36,8 @@ spec fn is_listed_before(first: Str, second: Str, ballots: [List<Text>]) -> Bool
 
 // Fails if the records are faulty, or the order would depend on a ballot that wasn't recorded.
 pub fn in_priority_order(release: Release) -> List<Application> {
+  claim succeeds == faults.is_sound(release)
+  claim if fails problem { faults.is_true(problem, release) }
   claim if succeeds { is_permutation(result, release.applications) }
   claim if succeeds { is_in_priority_order(result, release.ballots) }
   claim if succeeds { faults.has_distinct_ids(result) }
@@ -56,7 +59,7 @@ pub fn in_priority_order(release: Release) -> List<Application> {
     sorting_gives_priority(earlier, later, draws, release.ballots)
   }
 
-  check_ties(release.terms, ordered, draws)
+  check_ties(release, ordered, draws)
   ordered
 }
 
@@ -139,24 +142,211 @@ fn draws_by_id(ballots: [List<Text>]) -> Map<Text, Draw> {
 }
 
 // Simultaneous applications need a ballot only if one could cost the other something.
-fn check_ties(terms: Terms, ordered: [Application], draws: Map<Text, Draw>) {
+fn check_ties(release: Release, ordered: [Application], draws: Map<Text, Draw>) {
+  proved require is_permutation(ordered, release.applications), is_by_time(ordered)
+  proved require faults.has_distinct_ids(ordered), are_draws_of(draws, release.ballots)
+  claim if succeeds { faults.has_every_ballot(release) }
+  claim if fails problem { faults.is_true(problem, release) }
+
+  terms = release.terms
   var asked_for = Map<Text, Int>()
-  for tied in ordered.chunks_by(application => application.filed_at) {
-    for application in tied {
-      open_blocks = application.blocks.count(block => not terms.excluded.has(block))
-      asked_for.get_or_insert(application.company, 0) += open_blocks
+  spec var done = 0
+  ties = ordered.chunks_by(application => application.filed_at)
+  for at, tied in ties {
+    invariant 0 <= done <= ordered.size
+    invariant identical(ties[at..], ordered[done..].chunks_by(application => application.filed_at))
+    invariant every a in ordered[..done] {
+      every b in ordered[done..] { a.filed_at < b.filed_at }
     }
 
-    if tied.size == 1 { continue }
-    check_overlaps(terms, tied, draws)
-    check_shared_limits(terms, tied, asked_for, draws)
+    invariant are_totals_of(asked_for, ordered[..done], terms)
+    invariant every a in ordered[..done] {
+      every b in ordered { not lacks_ballot(a, b, release) }
+    }
+
+    spec end = done + tied.size
+    proof first_tie(ordered[done..])
+    prove identical(tied, ordered[done..end])
+    add_requests(edit asked_for, tied, terms)
+    prove identical(ordered[..end], ordered[..done] + tied)
+    prove are_totals_of(asked_for, ordered[..end], terms)
+    prove every a in ordered[..end] {
+      every b in ordered[end..] { a.filed_at < b.filed_at }
+    }
+
+    prove every a in tied {
+      are_totals_of(
+        asked_for,
+        release.applications.filter(filed => filed.filed_at <= a.filed_at),
+        terms,
+      )
+    } by {
+      totals_ignore_order(asked_for, release, ordered, end, a.filed_at)
+    }
+
+    if tied.size > 1 { check_tie(release, tied, asked_for, draws) }
+    spec done = end
   }
 }
 
+spec fn is_by_time(applications: [Application]) -> Bool {
+  every j, later in applications {
+    every earlier in applications[..j] { earlier.filed_at <= later.filed_at }
+  }
+}
+
+proof fn first_tie(rest: [Application]) {
+  require is_by_time(rest), rest.size > 0
+
+  spec ties = rest.chunks_by(application => application.filed_at)
+  spec end = ties[0].size
+  claim identical(ties[0], rest[..end])
+  claim identical(ties[1..], rest[end..].chunks_by(application => application.filed_at))
+  claim every a in rest[..end] { a.filed_at == rest[0].filed_at }
+  claim every b in rest[end..] { b.filed_at > rest[0].filed_at }
+}
+
+proof fn totals_ignore_order(
+  asked_for: Map<Text, Int>,
+  release: Release,
+  ordered: [Application],
+  end: Int,
+  time: Timestamp,
+) {
+  require is_permutation(ordered, release.applications), 0 <= end <= ordered.size
+  require every a in ordered[..end] { a.filed_at <= time }
+  require every b in ordered[end..] { b.filed_at > time }
+  require are_totals_of(asked_for, ordered[..end], release.terms)
+
+  spec so_far = release.applications.filter(filed => filed.filed_at <= time)
+  claim are_totals_of(asked_for, so_far, release.terms)
+
+  prove identical(ordered, ordered[..end] + ordered[end..])
+  prove identical(ordered[..end].filter(filed => filed.filed_at <= time), ordered[..end])
+  prove ordered[end..].filter(filed => filed.filed_at <= time).size == 0
+  prove identical(ordered.filter(filed => filed.filed_at <= time), ordered[..end])
+  permutation_filter(ordered, release.applications, filed => filed.filed_at <= time)
+  prove is_permutation(ordered[..end], so_far)
+}
+
+spec fn lacks_ballot(a: Application, b: Application, release: Release) -> Bool {
+  faults.is_undrawn_tie(a, b, release.ballots)
+    and (faults.overlap(a, b, release.terms) or faults.share_a_limit(a, b, release))
+}
+
+spec fn are_totals_of(
+  asked_for: Map<Text, Int>,
+  applications: [Application],
+  terms: Terms,
+) -> Bool {
+  every name: Text {
+    (asked_for.get(name) else 0) == faults.asked_by(name, applications, terms)
+  }
+}
+
+fn add_requests(edit asked_for: Map<Text, Int>, tied: [Application], terms: Terms) {
+  claim every name: Text {
+    (asked_for.get(name) else 0)
+      == ((old asked_for).get(name) else 0) + faults.asked_by(name, tied, terms)
+  }
+
+  for application in tied {
+    open_blocks = application.blocks.count(block => not terms.excluded.has(block))
+    asked_for.get_or_insert(application.company, 0) += open_blocks
+  }
+}
+
+fn check_tie(
+  release: Release,
+  tied: [Application],
+  asked_for: Map<Text, Int>,
+  draws: Map<Text, Draw>,
+) {
+  proved require faults.has_distinct_ids(tied), are_draws_of(draws, release.ballots)
+  proved require every a in tied {
+    any filed in release.applications { identical(filed, a) }
+  }
+
+  proved require every a in tied {
+    every b in tied { a.filed_at == b.filed_at }
+  }
+
+  proved require every a in tied {
+    are_totals_of(
+      asked_for,
+      release.applications.filter(filed => filed.filed_at <= a.filed_at),
+      release.terms,
+    )
+  }
+
+  claim if succeeds {
+    every a in tied {
+      every b in tied { not lacks_ballot(a, b, release) }
+    }
+  }
+
+  claim if fails problem { faults.is_true(problem, release) }
+
+  prove every a in tied {
+    every b in tied {
+      share_a_ballot(a.id, b.id, draws) == faults.are_in_one_ballot(a.id, b.id, release.ballots)
+    }
+  }
+
+  prove every a in tied {
+    every b in tied {
+      faults.share_a_limit(a, b, release)
+        == (a.company == b.company and is_over_limit(a.company, asked_for, release.terms))
+    }
+  }
+
+  check_overlaps(release.terms, tied, draws)
+  check_shared_limits(release.terms, tied, asked_for, draws)
+}
+
 fn check_overlaps(terms: Terms, tied: [Application], draws: Map<Text, Draw>) {
+  claim if succeeds {
+    every i, a in tied {
+      every j, b in tied {
+        if i != j and faults.overlap(a, b, terms) { share_a_ballot(a.id, b.id, draws) }
+      }
+    }
+  }
+
+  claim if fails problem {
+    problem is :overlap_needs_ballot(first, second) and any j, b in tied {
+      any a in tied[..j] {
+        a.id == first
+          and b.id == second
+          and faults.overlap(a, b, terms)
+          and not share_a_ballot(a.id, b.id, draws)
+      }
+    }
+  }
+
   var first_to_ask = Map<Block, Size>()
   for at, application in tied {
+    invariant every block, first in first_to_ask { first < at and tied[first].blocks.has(block) }
+    invariant every i, a in tied[..at] {
+      every block in a.blocks {
+        terms.excluded.has(block) or is_drawn_with(first_to_ask.get(block), i, tied, draws)
+      }
+    }
+
     for block in application.blocks {
+      invariant every asked, first in first_to_ask { first <= at and tied[first].blocks.has(asked) }
+      invariant every i, a in tied[..at] {
+        every asked in a.blocks {
+          terms.excluded.has(asked) or is_drawn_with(first_to_ask.get(asked), i, tied, draws)
+        }
+      }
+
+      invariant every asked in application.blocks {
+        _rest.has(asked)
+          or terms.excluded.has(asked)
+          or is_drawn_with(first_to_ask.get(asked), at, tied, draws)
+      }
+
       if terms.excluded.has(block) { continue }
       first = first_to_ask.get_or_insert(block, at)
       if first != at and not share_a_ballot(tied[first].id, application.id, draws) {
@@ -166,6 +356,25 @@ fn check_overlaps(terms: Terms, tied: [Application], draws: Map<Text, Draw>) {
   }
 }
 
+// The application at this position was the first to ask, or is in a ballot with the one that was.
+spec fn is_drawn_with(
+  first_to_ask: Size?,
+  at: Int,
+  tied: [Application],
+  draws: Map<Text, Draw>,
+) -> Bool {
+  first_to_ask is some(first)
+    and (first == at
+      or (tied.get(first) is some(a)
+        and tied.get(at) is some(b)
+        and share_a_ballot(a.id, b.id, draws)))
+}
+
+spec fn is_over_limit(name: Str, asked_for: Map<Text, Int>, terms: Terms) -> Bool {
+  terms.companies.get(name) is some(company)
+    and company.already_held + (asked_for.get(name) else 0) > company.holding_limit
+}
+
 // A company's own applications are rivals once it has asked for more than it may hold.
 fn check_shared_limits(
   terms: Terms,
@@ -173,8 +382,37 @@ fn check_shared_limits(
   asked_for: Map<Text, Int>,
   draws: Map<Text, Draw>,
 ) {
+  claim if succeeds {
+    every i, a in tied {
+      every j, b in tied {
+        if i != j and a.company == b.company and is_over_limit(a.company, asked_for, terms) {
+          share_a_ballot(a.id, b.id, draws)
+        }
+      }
+    }
+  }
+
+  claim if fails problem {
+    problem is :limit_needs_ballot(first, second) and any j, b in tied {
+      any a in tied[..j] {
+        a.id == first
+          and b.id == second
+          and a.company == b.company
+          and is_over_limit(a.company, asked_for, terms)
+          and not share_a_ballot(a.id, b.id, draws)
+      }
+    }
+  }
+
   var first_to_ask = Map<Text, Size>()
   for at, application in tied {
+    invariant every name, first in first_to_ask { first < at and tied[first].company == name }
+    invariant every i, a in tied[..at] {
+      if is_over_limit(a.company, asked_for, terms) {
+        is_drawn_with(first_to_ask.get(a.company), i, tied, draws)
+      }
+    }
+
     if asked_for[application.company] <= terms.companies[application.company].room() { continue }
     first = first_to_ask.get_or_insert(application.company, at)
     if first != at and not share_a_ballot(tied[first].id, application.id, draws) {
