@@ -13,12 +13,14 @@ pub spec fn is_sound(release: Release) -> Bool {
 
 pub spec fn has_every_ballot(release: Release) -> Bool {
   every a in release.applications {
-    every b in release.applications {
-      if is_undrawn_tie(a, b, release.ballots) {
-        not overlap(a, b, release.terms) and not share_a_limit(a, b, release)
-      }
-    }
+    every b in release.applications { not lacks_ballot(a, b, release) }
   }
+}
+
+// They're simultaneous rivals, and no ballot orders them.
+pub spec fn lacks_ballot(a: Application, b: Application, release: Release) -> Bool {
+  is_undrawn_tie(a, b, release.ballots)
+    and (overlap(a, b, release.terms) or share_a_limit(a, b, release))
 }
 
 pub spec fn has_distinct_ids(applications: [Application]) -> Bool {

@@ -1,4 +1,4 @@
-import ./release { Company }
+import ./release { Company, Terms }
 import ./samples { filed, terms_with }
 
 fn order(
