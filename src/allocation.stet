@@ -16,6 +16,7 @@ pub spec fn Decision.grants(self, block: Block) -> Bool {
 // The decisions are in priority order, and a decision's position is called its rank.
 pub type Allocation {
   pub readonly terms: Terms,
+  pub readonly ballots: ProofOnly<List<List<Text>>>,
   pub readonly decisions: List<Decision> = [],
   grant_ranks: Map<Block, Size> = Map(),
   granted_by_company: Map<Text, Size> = Map(),
@@ -25,7 +26,7 @@ pub type Allocation {
   }
   claim every rank, later in @decisions {
     every earlier in @decisions[..rank] {
-      earlier.application.filed_at <= later.application.filed_at
+      may_precede(earlier.application, later.application, @terms, @ballots)
     }
   }
 
@@ -46,6 +47,14 @@ pub type Allocation {
   claim every name, company in @terms.companies {
     granted_to(name, @decisions) <= max(company.holding_limit - company.already_held, 0)
   }
+
+spec fn may_precede(a: Application, b: Application, terms: Terms, ballots: [List<Text>]) -> Bool {
+  a.id != b.id
+    and a.filed_at <= b.filed_at
+    and if a.filed_at == b.filed_at and faults.overlap(a, b, terms) {
+      priority.was_drawn_before(a.id, b.id, ballots)
+    }
+}
 
 spec fn granted_to(company: Str, decisions: [Decision]) -> Int {
   decisions.sum(decision => {
@@ -82,12 +91,13 @@ pub fn allocate(release: Release) -> Allocation {
   claim if succeeds {
     considered = result.decisions.map(decision => decision.application)
     identical(result.terms, release.terms)
+      and result.ballots == release.ballots
       and is_permutation(considered, release.applications)
       and priority.is_in_priority_order(considered, release.ballots)
   }
 
   ordered = priority.in_priority_order(release)
-  var allocation = Allocation { terms: release.terms }
+  var allocation = Allocation { terms: release.terms, ballots: proof_only(release.ballots) }
   for rank, application in ordered {
     invariant identical(allocation.decisions.map(decision => decision.application), ordered[..rank])
 
@@ -100,10 +110,10 @@ pub fn allocate(release: Release) -> Allocation {
 fn Allocation.decide(edit self, application: Application) {
   proved require @terms.companies.has(application.company)
   proved require every earlier in @decisions {
-    earlier.application.filed_at <= application.filed_at
+    may_precede(earlier.application, application, @terms, @ballots)
   }
 
-  claim identical(@terms, old @terms)
+  claim identical(@terms, old @terms) and @ballots == old @ballots
   claim identical(
     @decisions.map(decision => decision.application),
     (old @decisions).map(decision => decision.application) + [application],
@@ -160,6 +170,20 @@ pub proof fn does_no_harm(allocation: Allocation) {
         and allocation.terms.min_blocks <= grant.remainder.size <= allocation.terms.max_blocks
         and grant.application.blocks.has_all(grant.remainder)
         and not allocation.terms.excluded.has_any(grant.remainder)
+    }
+  }
+
+  // Of two simultaneous applicants for a block, one is offered it first only by winning a ballot.
+  claim every rank, later in allocation.decisions {
+    every earlier in allocation.decisions[..rank] {
+      every block in earlier.remainder {
+        if later.application.blocks.has(block)
+            and later.application.filed_at == earlier.application.filed_at {
+          priority.was_drawn_before(
+            earlier.application.id, later.application.id, allocation.ballots,
+          )
+        }
+      }
     }
   }
 

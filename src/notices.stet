@@ -2,6 +2,7 @@
 import json { Json }
 import ./allocation { Allocation, Decision }
 import ./grid { Block }
+import ./priority
 import ./verdict { Refusal }
 
 pub data Notice { application: Text, granted: Set<Block>, refusal: Refusal?, missed: List<Miss> }
@@ -46,9 +47,12 @@ spec fn is_true_fate(fate: Fate, allocation: Allocation, rank: Int, block: Block
     :lost_to_earlier_filing(holder) => any at, other in allocation.decisions {
       is_holder(holder, other, block) and at < rank and other.application.filed_at < filed_at
     }
-    :lost_in_ballot(holder) => any at, other in allocation.decisions {
-      is_holder(holder, other, block) and at < rank and other.application.filed_at == filed_at
-    }
+    :lost_in_ballot(holder) => priority.was_drawn_before(
+      holder.application, own.application.id, allocation.ballots,
+    )
+      and any at, other in allocation.decisions {
+        is_holder(holder, other, block) and at < rank and other.application.filed_at == filed_at
+      }
     :freed_and_taken(holder) => own.refusal is not none
       and any at, other in allocation.decisions { is_holder(holder, other, block) and at > rank }
     :freed_and_vacant => own.refusal is not none

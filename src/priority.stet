@@ -31,6 +31,15 @@ spec fn is_listed_before(first: Str, second: Str, ballots: [List<Text>]) -> Bool
     or any at, ballot in ballots { ballot.has(second) and faults.is_drawn(first, ballots[..at]) }
 }
 
+// If they're simultaneous rivals, a ballot put the earlier one first.
+pub spec fn respects_ballots(earlier: Application, later: Application, release: Release) -> Bool {
+  are_rivals =
+    faults.overlap(earlier, later, release.terms) or faults.share_a_limit(earlier, later, release)
+  if earlier.filed_at == later.filed_at and are_rivals {
+    was_drawn_before(earlier.id, later.id, release.ballots)
+  }
+}
+
 // Fails if the records are faulty, or the order would depend on a ballot that wasn't recorded.
 pub fn in_priority_order(release: Release) -> List<Application> {
   claim succeeds == faults.is_sound(release)
@@ -38,6 +47,11 @@ pub fn in_priority_order(release: Release) -> List<Application> {
   claim if succeeds { is_permutation(result, release.applications) }
   claim if succeeds { is_in_priority_order(result, release.ballots) }
   claim if succeeds { faults.has_distinct_ids(result) }
+  claim if succeeds {
+    every j, later in result {
+      every earlier in result[..j] { respects_ballots(earlier, later, release) }
+    }
+  }
 
   release.check()
   draws = draws_by_id(release.ballots)
@@ -57,5 +71,12 @@ pub fn in_priority_order(release: Release) -> List<Application> {
   }
 
   check_ties(release, ordered, draws)
+  prove every j, later in ordered {
+    every earlier in ordered[..j] { respects_ballots(earlier, later, release) }
+  } by {
+    prove not faults.lacks_ballot(earlier, later, release)
+    one_ballot_orders_them(earlier, later, release.ballots)
+  }
+
   ordered
 }
