@@ -1,4 +1,7 @@
 // Awards a release's blocks, one application at a time.
+part proofs/allocation
+
+import time { Timestamp }
 import ./faults
 import ./grid { Block, is_connected }
 import ./priority
@@ -30,6 +33,11 @@ pub type Allocation {
     }
   }
 
+  claim every decision in @decisions {
+    decision.remainder.size
+      <= decision.application.blocks.count(block => not @terms.excluded.has(block))
+  }
+
   // The two maps only repeat what the decisions say.
   claim every block, rank in @grant_ranks {
     rank < @decisions.size and @decisions[rank].grants(block)
@@ -54,6 +62,18 @@ spec fn may_precede(a: Application, b: Application, terms: Terms, ballots: [List
     and if a.filed_at == b.filed_at and faults.overlap(a, b, terms) {
       priority.was_drawn_before(a.id, b.id, ballots)
     }
+}
+
+spec fn limits_follow_ballots(allocation: Allocation) -> Bool {
+  every rank, later in allocation.decisions {
+    every earlier in allocation.decisions[..rank] {
+      if later.refusal is some(:over_holding_limit(_))
+          and earlier.application.company == later.application.company
+          and earlier.application.filed_at == later.application.filed_at {
+        priority.was_drawn_before(earlier.application.id, later.application.id, allocation.ballots)
+      }
+    }
+  }
 }
 
 spec fn granted_to(company: Str, decisions: [Decision]) -> Int {
@@ -96,6 +116,9 @@ pub fn allocate(release: Release) -> Allocation {
       and priority.is_in_priority_order(considered, release.ballots)
   }
 
+  // A company's simultaneous application never uses up its limit ahead of another without a ballot.
+  claim if succeeds { limits_follow_ballots(result) }
+
   ordered = priority.in_priority_order(release)
   var allocation = Allocation { terms: release.terms, ballots: proof_only(release.ballots) }
   for rank, application in ordered {
@@ -104,6 +127,7 @@ pub fn allocate(release: Release) -> Allocation {
     allocation.decide(application)
   }
 
+  proof limits_are_drawn_for(allocation, release)
   allocation
 }
 
@@ -122,6 +146,9 @@ fn Allocation.decide(edit self, application: Application) {
   remainder = application.blocks.filter(
     block => not @terms.excluded.has(block) and not @grant_ranks.has(block)
   )
+  prove remainder.size == application.blocks.keys()
+    .count(block => not @terms.excluded.has(block) and not @grant_ranks.has(block))
+  prove remainder.size <= application.blocks.count(block => not @terms.excluded.has(block))
   company = @terms.companies[application.company]
   granted = @granted_by_company.get(application.company) else 0
   refusal =

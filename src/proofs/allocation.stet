@@ -1,0 +1,83 @@
+part of allocation
+
+// An application is over its company's limit only if the company had asked for more than it may
+// hold.
+proof fn refused_means_over_asked(allocation: Allocation, release: Release, rank: Int) {
+  spec considered = allocation.decisions.map(decision => decision.application)
+
+  require identical(allocation.terms, release.terms),
+    is_permutation(considered, release.applications)
+  require 0 <= rank < allocation.decisions.size
+  require allocation.decisions[rank].refusal is some(:over_holding_limit(_))
+
+  spec own = allocation.decisions[rank].application
+  claim faults.share_a_limit(own, own, release)
+
+  spec terms = release.terms
+  spec name = own.company
+  prove follows_the_rules(terms, allocation.decisions[..rank], allocation.decisions[rank])
+  granted_at_most_asked(name, allocation.decisions[..rank], terms)
+  prove identical(
+    allocation.decisions[..rank].map(decision => decision.application),
+    considered[..rank],
+  )
+  prove identical(considered[..rank + 1], considered[..rank] + [own])
+  prove granted_to(name, allocation.decisions[..rank]) + allocation.decisions[rank].remainder.size
+    <= faults.asked_by(name, considered[..rank + 1], terms)
+  asked_so_far(name, considered, rank + 1, own.filed_at, release)
+}
+
+proof fn granted_at_most_asked(name: Str, decisions: [Decision], terms: Terms) {
+  require every decision in decisions {
+    decision.remainder.size
+      <= decision.application.blocks.count(block => not terms.excluded.has(block))
+  }
+
+  claim granted_to(name, decisions)
+    <= faults.asked_by(name, decisions.map(decision => decision.application), terms)
+}
+
+proof fn asked_so_far(
+  name: Str,
+  ordered: [Application],
+  end: Int,
+  time: Timestamp,
+  release: Release,
+) {
+  require is_permutation(ordered, release.applications), 0 <= end <= ordered.size
+  require every filed in ordered[..end] { filed.filed_at <= time }
+
+  spec so_far = release.applications.filter(filed => filed.filed_at <= time)
+  claim faults.asked_by(name, ordered[..end], release.terms)
+    <= faults.asked_by(name, so_far, release.terms)
+
+  spec rest = ordered[end..].filter(filed => filed.filed_at <= time)
+  prove identical(ordered, ordered[..end] + ordered[end..])
+  prove identical(ordered[..end].filter(filed => filed.filed_at <= time), ordered[..end])
+  prove identical(ordered.filter(filed => filed.filed_at <= time), ordered[..end] + rest)
+  permutation_filter(ordered, release.applications, filed => filed.filed_at <= time)
+  prove is_permutation(ordered[..end] + rest, so_far)
+  prove faults.asked_by(name, rest, release.terms) >= 0
+  prove faults.asked_by(name, ordered[..end] + rest, release.terms)
+    == faults.asked_by(name, so_far, release.terms)
+}
+
+proof fn limits_are_drawn_for(allocation: Allocation, release: Release) {
+  spec considered = allocation.decisions.map(decision => decision.application)
+
+  require identical(allocation.terms, release.terms), allocation.ballots == release.ballots
+  require is_permutation(considered, release.applications)
+  require every j, later in considered {
+    every earlier in considered[..j] { priority.respects_ballots(earlier, later, release) }
+  }
+
+  claim limits_follow_ballots(allocation)
+
+  prove every rank, later in allocation.decisions {
+    if later.refusal is some(:over_holding_limit(_)) {
+      faults.share_a_limit(later.application, later.application, release)
+    }
+  } by {
+    refused_means_over_asked(allocation, release, rank)
+  }
+}
