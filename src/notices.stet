@@ -67,6 +67,31 @@ spec fn is_holder(holder: Holder, decision: Decision, block: Block) -> Bool {
     and holder.company == decision.application.company
 }
 
+// A company has one notice for each of its own applications, in their order, and no others.
+pub spec fn are_addressed_rightly(told: Map<Text, List<Notice>>, decisions: [Decision]) -> Bool {
+  every name: Text {
+    own = decisions.filter(decision => decision.application.company == name)
+    match told.get(name) {
+      none => own.size == 0
+      some(notices) => own.size > 0
+        and notices.map(notice => notice.application)
+          == own.map(decision => decision.application.id)
+    }
+  }
+}
+
+spec fn are_in_order_of_first_filing(names: [Text], decisions: [Decision]) -> Bool {
+  every at, name in names {
+    every earlier in names[..at] {
+      every rank, decision in decisions {
+        if decision.application.company == name {
+          any other in decisions[..rank] { other.application.company == earlier }
+        }
+      }
+    }
+  }
+}
+
 // Returns the notices for each company that applied, in priority order.
 pub fn by_company(allocation: Allocation) -> Map<Text, List<Notice>> {
   claim every rank, decision in allocation.decisions {
@@ -74,8 +99,19 @@ pub fn by_company(allocation: Allocation) -> Map<Text, List<Notice>> {
       and any notice in notices { is_full_account(notice, allocation, rank) }
   }
 
+  claim are_addressed_rightly(result, allocation.decisions)
+  claim are_in_order_of_first_filing(result.keys(), allocation.decisions)
+
   var found = Map<Text, List<Notice>>()
   for rank, decision in allocation.decisions {
+    invariant every done, earlier in allocation.decisions[..rank] {
+      found.get(earlier.application.company) is some(notices)
+        and any notice in notices { is_full_account(notice, allocation, done) }
+    }
+
+    invariant are_addressed_rightly(found, allocation.decisions[..rank])
+    invariant are_in_order_of_first_filing(found.keys(), allocation.decisions[..rank])
+
     found.get_or_insert(decision.application.company, []).push(notice_of(allocation, rank))
   }
 

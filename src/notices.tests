@@ -30,6 +30,20 @@ test "a refused applicant learns what became of every block" {
   ]
 }
 
+test "a company has only its own notices, and companies are listed as they first filed" {
+  applications: List<release.Application> = [
+    filed("A1", 3, "#"),
+    filed("B1", 2, "#"),
+    filed("A2", 1, "#"),
+    filed("B2", 0, "#"),
+  ]
+  told = by_company(allocation.allocate(Release { terms: terms_with(), applications }))
+
+  expect told.keys() == ["B", "A"]
+  expect told["A"].map(notice => notice.application) == ["A2", "A1"]
+  expect told["B"].map(notice => notice.application) == ["B2", "B1"]
+}
+
 test "a company is told when its own earlier application took a block" {
   applications: List<release.Application> = [filed("A1", 0, "#"), filed("A2", 1, "##")]
   told = by_company(allocation.allocate(Release { terms: terms_with(), applications }))
