@@ -1,9 +1,12 @@
 // The library's entry point: `award` takes a release, and returns its grants and notices.
+part proofs/awards
+
 import json { Json }
 import ./allocation { Allocation, Decision }
 import ./faults
 import ./grid { Block }
 import ./notices { Notice }
+import ./priority
 import ./release { Release }
 
 pub data Grant { application: Text, company: Text, blocks: Set<Block> }
@@ -15,6 +18,9 @@ pub data Awards is Json { grants: List<Grant>, notices: Map<Text, List<Notice>> 
 pub fn award(release: Release) -> Awards {
   claim succeeds == faults.is_sound(release)
   claim if fails problem { faults.is_true(problem, release) }
+
+  // An id in a ballot, a grant or a notice can mean only one application.
+  claim if succeeds { faults.has_distinct_ids(release.applications) }
 
   // The result is the allocation's, so what's claimed of its grants and notices holds here too.
   claim if succeeds {
@@ -43,9 +49,41 @@ pub fn award(release: Release) -> Awards {
     }
   }
 
+  claim if succeeds {
+    are_by_priority(result.grants.map(grant => grant.application), release)
+  }
+
+  // Every application's company is told about it, once, and no other company is.
+  claim if succeeds {
+    every filed in release.applications {
+      result.notices.get(filed.company) is some(told)
+        and any notice in told { notice.application == filed.id }
+    }
+  }
+
+  claim if succeeds {
+    every company, told in result.notices {
+      are_own(told, company, release)
+        and are_by_priority(told.map(notice => notice.application), release)
+    }
+  }
+
   decided = allocation.allocate(release)
   proof allocation.does_no_harm(decided)
-  Awards { grants: grants_of(decided), notices: notices.by_company(decided) }
+  proof selection_keeps_priority(decided.decisions, release, decision => decision.refusal is none)
+  told = notices.by_company(decided)
+  prove every company, own in told {
+    are_own(own, company, release)
+      and are_by_priority(own.map(notice => notice.application), release)
+  } by {
+    selection_keeps_priority(
+      decided.decisions,
+      release,
+      decision => decision.application.company == company,
+    )
+  }
+
+  Awards { grants: grants_of(decided), notices: told }
 }
 
 fn grants_of(decided: Allocation) -> List<Grant> {
@@ -60,12 +98,15 @@ fn grants_of(decided: Allocation) -> List<Grant> {
   }
 
   claim are_apart(result)
+  claim result.map(grant => grant.application) == granted_ids(decided.decisions)
 
   var grants = List<Grant>()
   for rank, decision in decided.decisions {
     invariant every grant in grants {
       any done in decided.decisions[..rank] { is_grant_of(grant, done) }
     }
+
+    invariant grants.map(grant => grant.application) == granted_ids(decided.decisions[..rank])
 
     if decision.refusal is not none { continue }
     application = decision.application
@@ -77,6 +118,31 @@ fn grants_of(decided: Allocation) -> List<Grant> {
   }
 
   grants
+}
+
+spec fn granted_ids(decisions: [Decision]) -> [Text] {
+  decisions.filter(decision => decision.refusal is none).map(decision => decision.application.id)
+}
+
+// The ids are of the release's applications, in priority order, and none is repeated.
+spec fn are_by_priority(ids: [Text], release: Release) -> Bool {
+  every at, later in ids {
+    every earlier in ids[..at] {
+      earlier != later and any a in release.applications {
+        any b in release.applications {
+          a.id == earlier and b.id == later and priority.goes_before(a, b, release.ballots)
+        }
+      }
+    }
+  }
+}
+
+spec fn are_own(told: [Notice], company: Str, release: Release) -> Bool {
+  told.size > 0 and every notice in told {
+    any filed in release.applications {
+      filed.id == notice.application and filed.company == company
+    }
+  }
 }
 
 spec fn are_apart(grants: [Grant]) -> Bool {

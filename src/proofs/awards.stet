@@ -1,0 +1,37 @@
+part of awards
+
+// Any selection of the decisions is in priority order, as all of them are.
+proof fn selection_keeps_priority(
+  decisions: [Decision],
+  release: Release,
+  is_kept: fn(Decision) -> Bool,
+) {
+  spec considered = decisions.map(decision => decision.application)
+
+  require is_permutation(considered, release.applications),
+    faults.has_distinct_ids(release.applications)
+  require priority.is_in_priority_order(considered, release.ballots)
+
+  claim are_by_priority(decisions.filter(is_kept).map(decision => decision.application.id), release)
+
+  permutation_distinct(considered, release.applications, filed => filed.id)
+  permutation_has_same_items(considered, release.applications)
+  spec kept = decisions.filter(is_kept)
+  prove every at, later in decisions {
+    every earlier in decisions[..at] {
+      earlier.application.id != later.application.id
+        and priority.goes_before(earlier.application, later.application, release.ballots)
+    }
+  }
+
+  prove every at, later in kept {
+    every earlier in kept[..at] {
+      earlier.application.id != later.application.id
+        and priority.goes_before(earlier.application, later.application, release.ballots)
+    }
+  }
+
+  prove every decision in kept {
+    any filed in release.applications { identical(filed, decision.application) }
+  }
+}
