@@ -120,9 +120,17 @@ pub fn allocate(release: Release) -> Allocation {
   claim if succeeds { limits_follow_ballots(result) }
 
   ordered = priority.in_priority_order(release)
+  proof permutation_has_same_items(ordered, release.applications)
   var allocation = Allocation { terms: release.terms, ballots: proof_only(release.ballots) }
   for rank, application in ordered {
     invariant identical(allocation.decisions.map(decision => decision.application), ordered[..rank])
+    invariant identical(allocation.terms, release.terms) and allocation.ballots == release.ballots
+
+    // The prover can do without these, but takes several times as long.
+    prove release.terms.companies.has(application.company)
+    prove every earlier in ordered[..rank] {
+      may_precede(earlier, application, release.terms, release.ballots)
+    }
 
     allocation.decide(application)
   }

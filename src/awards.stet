@@ -16,6 +16,8 @@ pub data Awards is Json { grants: List<Grant>, notices: Map<Text, List<Notice>> 
 
 // It fails, and awards nothing, if the records have a `release.Problem`.
 pub fn award(release: Release) -> Awards {
+  claim never panics
+  claim terminates
   claim succeeds == faults.is_sound(release)
   claim if fails problem { faults.is_true(problem, release) }
 

@@ -107,16 +107,21 @@ fn Block.neighbors(self) -> List<Block> {
 fn piece_around(ground: Set<Block>, start: Block) -> Set<Block> {
   proved require ground.has(start)
   claim result.has(start) and is_piece_of(result, ground)
+  claim terminates
 
   var piece = Set.of([start]), unexplored: List<Block> = [start]
   while not unexplored.is_empty() {
+    decreases ground.size - piece.size + unexplored.size
     invariant piece.has(start) and ground.has_all(piece) and is_connected(piece)
     invariant every block in unexplored { piece.has(block) }
     invariant every a in piece { unexplored.has(a) or has_all_around(ground, piece, a) }
 
+    proof pigeonhole(piece.keys(), each => each, ground.keys())
     block = unexplored.pop() else panic("the list isn't empty")
     around = block.neighbors()
+    spec left = ground.size - piece.size + unexplored.size
     for at, next in around {
+      invariant ground.size - piece.size + unexplored.size == left
       invariant piece.has(start) and ground.has_all(piece) and is_connected(piece)
       invariant piece.has(block) and every waiting in unexplored { piece.has(waiting) }
       invariant every a in piece {

@@ -15,7 +15,7 @@ pub fn check_ties(release: Release, ordered: [Application], draws: Map<Text, Dra
   claim if fails problem { faults.is_true(problem, release) }
 
   terms = release.terms
-  var asked_for = Map<Text, Int>()
+  var asked_for = Map<Text, i128>()
   spec var done = 0
   ties = ordered.chunks_by(application => application.filed_at)
   for at, tied in ties {
@@ -33,6 +33,10 @@ pub fn check_ties(release: Release, ordered: [Application], draws: Map<Text, Dra
     spec end = done + tied.size
     proof first_tie(ordered[done..])
     prove identical(tied, ordered[done..end])
+    prove every name: Text { 0 <= (asked_for.get(name) else 0) <= 1 << 120 } by {
+      asked_fits(name, ordered[..done], terms)
+    }
+
     add_requests(edit asked_for, tied, terms)
     prove identical(ordered[..end], ordered[..done] + tied)
     prove are_totals_of(asked_for, ordered[..end], terms)
@@ -49,13 +53,23 @@ pub fn check_ties(release: Release, ordered: [Application], draws: Map<Text, Dra
   }
 }
 
-fn add_requests(edit asked_for: Map<Text, Int>, tied: [Application], terms: Terms) {
+fn add_requests(edit asked_for: Map<Text, i128>, tied: [Application], terms: Terms) {
+  proved require every name: Text { 0 <= (asked_for.get(name) else 0) <= 1 << 120 }
+  claim every filed in tied { asked_for.has(filed.company) }
   claim every name: Text {
     (asked_for.get(name) else 0)
       == ((old asked_for).get(name) else 0) + faults.asked_by(name, tied, terms)
   }
 
-  for application in tied {
+  for at, application in tied {
+    invariant every name: Text {
+      (asked_for.get(name) else 0)
+        == ((old asked_for).get(name) else 0) + faults.asked_by(name, tied[..at], terms)
+    }
+
+    invariant every filed in tied[..at] { asked_for.has(filed.company) }
+
+    proof asked_fits(application.company, tied[..at], terms)
     open_blocks = application.blocks.count(block => not terms.excluded.has(block))
     asked_for.get_or_insert(application.company, 0) += open_blocks
   }
@@ -65,9 +79,10 @@ fn add_requests(edit asked_for: Map<Text, Int>, tied: [Application], terms: Term
 fn check_tie(
   release: Release,
   tied: [Application],
-  asked_for: Map<Text, Int>,
+  asked_for: Map<Text, i128>,
   draws: Map<Text, Draw>,
 ) {
+  proved require every filed in tied { asked_for.has(filed.company) }
   proved require faults.has_distinct_ids(tied), are_draws_of(draws, release.ballots)
   proved require every a in tied {
     any filed in release.applications { identical(filed, a) }
@@ -160,9 +175,10 @@ fn check_overlaps(terms: Terms, tied: [Application], draws: Map<Text, Draw>) {
 fn check_shared_limits(
   terms: Terms,
   tied: [Application],
-  asked_for: Map<Text, Int>,
+  asked_for: Map<Text, i128>,
   draws: Map<Text, Draw>,
 ) {
+  proved require every filed in tied { asked_for.has(filed.company) }
   claim if succeeds {
     every i, a in tied {
       every j, b in tied {

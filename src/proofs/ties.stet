@@ -7,7 +7,7 @@ spec fn is_by_time(applications: [Application]) -> Bool {
 }
 
 spec fn are_totals_of(
-  asked_for: Map<Text, Int>,
+  asked_for: Map<Text, i128>,
   applications: [Application],
   terms: Terms,
 ) -> Bool {
@@ -16,12 +16,12 @@ spec fn are_totals_of(
   }
 }
 
-spec fn are_totals_up_to(asked_for: Map<Text, Int>, time: Timestamp, release: Release) -> Bool {
+spec fn are_totals_up_to(asked_for: Map<Text, i128>, time: Timestamp, release: Release) -> Bool {
   so_far = release.applications.filter(filed => filed.filed_at <= time)
   are_totals_of(asked_for, so_far, release.terms)
 }
 
-spec fn is_over_limit(name: Str, asked_for: Map<Text, Int>, terms: Terms) -> Bool {
+spec fn is_over_limit(name: Str, asked_for: Map<Text, i128>, terms: Terms) -> Bool {
   terms.companies.get(name) is some(company)
     and company.already_held + (asked_for.get(name) else 0) > company.holding_limit
 }
@@ -54,7 +54,7 @@ proof fn first_tie(rest: [Application]) {
 
 // The check adds up a sorted list, where the rule is about the applications as they were listed.
 proof fn totals_ignore_order(
-  asked_for: Map<Text, Int>,
+  asked_for: Map<Text, i128>,
   release: Release,
   ordered: [Application],
   end: Int,
@@ -73,4 +73,17 @@ proof fn totals_ignore_order(
 
   permutation_filter(ordered, release.applications, filed => filed.filed_at <= time)
   prove is_permutation(ordered[..end], release.applications.filter(filed => filed.filed_at <= time))
+}
+
+// A company's total always fits in an i128.
+proof fn asked_fits(name: Str, applications: [Application], terms: Terms) {
+  decreases applications.size
+  claim 0 <= faults.asked_by(name, applications, terms) <= applications.size * (1 << 56)
+
+  if applications.last() is some(last) {
+    spec before = applications[..applications.size - 1]
+    asked_fits(name, before, terms)
+    prove identical(applications, before + [last])
+    prove 0 <= last.blocks.count(block => not terms.excluded.has(block)) <= last.blocks.size
+  }
 }
