@@ -253,3 +253,62 @@ test "every list in the report is in the order of the JSON that was filed" (worl
     expect listed == as_filed.filter(block => listed.has(block))
   }
 }
+
+fn plain_fate(fate: Fate) -> Text {
+  match fate {
+    :excluded => "excluded land"
+    :lost_to_earlier_filing(by) =>
+      "taken by {by.company}'s {by.application}, which was filed earlier"
+    :lost_in_ballot(by) => "taken by {by.company}'s {by.application}, which won the ballot"
+    :freed_and_taken(by) => "freed, and then taken by {by.company}'s {by.application}"
+    :freed_and_vacant => "freed, and still vacant"
+  }
+}
+
+// Reads a report back as one fact for each block, which begins with the headings above it.
+fn facts_in(text: Str) -> List<Text> {
+  var facts = List<Text>(), section = "", application = ""
+  for line in text.lines() {
+    (label, rest) = line.trim().cut(':')
+    if not line.starts_with(" ") {
+      section = label
+    } else if not line.starts_with("    ") {
+      application = label
+    }
+
+    for word in (rest else "").words() {
+      if not word.starts_with("(") { continue }
+      detail = if line.starts_with("    ") { label } else { "granted" }
+      facts.push("{section} / {application} / {detail} / {word}")
+    }
+  }
+
+  facts
+}
+
+test "the report has every grant, piece and miss once, under the right headings" (world: World) {
+  expected = model(world.terms(), world.queue())
+  var facts = List<Text>()
+  for grant in expected.grants {
+    for block in grant.blocks {
+      facts.push("Grants / {grant.application} to {grant.company} / granted / {shown(block)}")
+    }
+  }
+
+  for company, told in expected.notices {
+    for notice in told {
+      headings = "Notice to {company} / {notice.application}"
+      for miss in notice.missed {
+        facts.push("{headings} / {plain_fate(miss.fate)} / {shown(miss.block)}")
+      }
+
+      if notice.refusal is some(:split(split)) {
+        for piece in split.pieces {
+          facts.append(piece.map(block => "{headings} / piece / {shown(block)}"))
+        }
+      }
+    }
+  }
+
+  expect facts_in(report.text_of(award(world.release(_ => true)))).sorted() == facts.sorted()
+}

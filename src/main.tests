@@ -87,6 +87,27 @@ test "records that disagree are refused" with scenarios {
   })
 }
 
+test "a nanosecond in the file separates two filings" with scenarios {
+  with_tool(() => {
+    expect_refused(
+      `"Acme", "filed_at": "2027-01-04T09:00:00`,
+      `"Acme", "filed_at": "2027-01-04T09:00:00.000000001`,
+      "E1 and E2 are in one ballot, but weren't filed at the same time",
+    )
+  })
+}
+
+test "a company's simultaneous filings that pass its limit are refused without a ballot"
+    with scenarios {
+  input =
+    example.replace("2027-01-05", "2027-01-04").replace("[[3, 0], [3, 1]]", "[[8, 0], [8, 1]]")
+  message = "E1 and E4 were filed at the same time by a company that asks for more than it may hold, so one ballot has to order them"
+  with_tool(() => {
+    expect run_command("", input: input)
+      == CommandResult { exit_code: 1, stderr: "claims: {message}\n" }
+  })
+}
+
 test "a missing file, and help" with scenarios {
   with_tool(() => {
     expect run_command("x")

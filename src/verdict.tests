@@ -23,6 +23,12 @@ test "a company may reach its holding limit, but not pass it" {
     == :over_holding_limit(OverHoldingLimit { blocks_left: 3, held: 8, holding_limit: 10 })
 }
 
+test "a refusal's JSON names its reason and its numbers" {
+  expect json.encode(judge("")) == `{"reason":"nothing_left"}`
+  expect json.encode(judge("#")) == `{"reason":"too_small","blocks_left":1,"min_blocks":2}`
+  expect json.encode(judge("#####")) == `{"reason":"too_large","blocks_left":5,"max_blocks":4}`
+}
+
 test "the first reason that applies is recorded" {
   expect judge("", held: 11) == :nothing_left
   expect refusal_for(terms_with(min_blocks: 3), drawn("#.#"), 0, 10) is some(:split(_))

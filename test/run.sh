@@ -34,5 +34,14 @@ expect_exit 1 "$PROGRAM" broken.json
 expect_exit 2 "$PROGRAM" missing
 expect_text err 'no such file or folder'
 
+expect_exit 2 "$PROGRAM" release.json --jsno
+expect_text err 'unknown option --jsno'
+
+# A report that wasn't written mustn't pass for a decided release. Not every system has /dev/full.
+if [ -w /dev/full ]; then
+  expect_exit 3 sh -c '"$PROGRAM" release.json > /dev/full'
+  expect_text err 'the output is incomplete'
+fi
+
 expect_exit 0 "$PROGRAM" --help
 expect_text out usage
