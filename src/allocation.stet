@@ -33,6 +33,7 @@ pub type Allocation {
     }
   }
 
+  // This links what a company is granted to what it asked for.
   claim every decision in @decisions {
     decision.remainder.size
       <= decision.application.blocks.count(block => not @terms.excluded.has(block))
@@ -116,7 +117,7 @@ pub fn allocate(release: Release) -> Allocation {
       and priority.is_in_priority_order(considered, release.ballots)
   }
 
-  // A company's simultaneous application never uses up its limit ahead of another without a ballot.
+  // An application is refused for a limit behind its company's simultaneous one only by a ballot.
   claim if succeeds { limits_follow_ballots(result) }
 
   ordered = priority.in_priority_order(release)

@@ -28,8 +28,6 @@ pub fn draws_by_id(ballots: [List<Text>]) -> Map<Text, Draw> {
 
   var draws = Map<Text, Draw>()
   for ballot, ids in ballots {
-    invariant are_draws_of(draws, ballots[..ballot])
-
     for place, id in ids {
       invariant are_recorded_in(draws, ballots)
       invariant every _, draw in draws { draw < Draw { ballot, place } }
@@ -38,14 +36,6 @@ pub fn draws_by_id(ballots: [List<Text>]) -> Map<Text, Draw> {
       }
 
       invariant every at, other in ids[..place] { draws.get(other) == Draw { ballot, place: at } }
-
-      prove if draws.get(id) is some(draw) {
-        if draw.ballot == ballot {
-          ids[..place][draw.place] == id
-        } else {
-          ballots[..ballot][draw.ballot].has(id)
-        }
-      }
 
       if draws.has(id) { fail Problem.drawn_twice(id) }
       draws[id] = Draw { ballot, place }

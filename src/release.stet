@@ -58,10 +58,7 @@ pub fn Release.check(self) {
   claim if fails problem { faults.is_true(problem, self) }
 
   var filing_times = Map<Text, Timestamp>()
-  for at, application in @applications {
-    invariant faults.has_distinct_ids(@applications[..at])
-    invariant are_times_of(filing_times, @applications[..at])
-
+  for application in @applications {
     id = application.id
     if filing_times.has(id) { fail Problem.repeated_id(id) }
     filing_times[id] = application.filed_at

@@ -16,7 +16,7 @@ pub fn check_ties(release: Release, ordered: [Application], draws: Map<Text, Dra
 
   terms = release.terms
   var asked_for = Map<Text, i128>()
-  spec var done = 0
+  spec var done = 0  // How many applications the ties so far have held.
   ties = ordered.chunks_by(application => application.filed_at)
   for at, tied in ties {
     invariant 0 <= done <= ordered.size

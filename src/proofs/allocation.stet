@@ -22,8 +22,6 @@ proof fn refused_means_over_asked(allocation: Allocation, release: Release, rank
     considered[..rank],
   )
   prove identical(considered[..rank + 1], considered[..rank] + [own])
-  prove granted_to(name, allocation.decisions[..rank]) + allocation.decisions[rank].remainder.size
-    <= faults.asked_by(name, considered[..rank + 1], terms)
   asked_so_far(name, considered, rank + 1, own.filed_at, release)
 }
 
@@ -37,6 +35,7 @@ proof fn granted_at_most_asked(name: Str, decisions: [Decision], terms: Terms) {
     <= faults.asked_by(name, decisions.map(decision => decision.application), terms)
 }
 
+// What's asked for up to some point in the queue is at most what was asked for by that time.
 proof fn asked_so_far(
   name: Str,
   ordered: [Application],
@@ -52,16 +51,11 @@ proof fn asked_so_far(
     <= faults.asked_by(name, so_far, release.terms)
 
   spec rest = ordered[end..].filter(filed => filed.filed_at <= time)
-  prove identical(ordered, ordered[..end] + ordered[end..])
-  prove identical(ordered[..end].filter(filed => filed.filed_at <= time), ordered[..end])
-  prove identical(ordered.filter(filed => filed.filed_at <= time), ordered[..end] + rest)
-  permutation_filter(ordered, release.applications, filed => filed.filed_at <= time)
   prove is_permutation(ordered[..end] + rest, so_far)
   prove faults.asked_by(name, rest, release.terms) >= 0
-  prove faults.asked_by(name, ordered[..end] + rest, release.terms)
-    == faults.asked_by(name, so_far, release.terms)
 }
 
+// A company that asked for too much has its ties in a ballot, and that ballot set their order.
 proof fn limits_are_drawn_for(allocation: Allocation, release: Release) {
   spec considered = allocation.decisions.map(decision => decision.application)
 

@@ -14,18 +14,9 @@ proof fn selection_keeps_priority(
 
   claim are_by_priority(decisions.filter(is_kept).map(decision => decision.application.id), release)
 
-  permutation_distinct(considered, release.applications, filed => filed.id)
-  permutation_has_same_items(considered, release.applications)
   spec kept = decisions.filter(is_kept)
   prove every at, later in decisions {
     every earlier in decisions[..at] {
-      earlier.application.id != later.application.id
-        and priority.goes_before(earlier.application, later.application, release.ballots)
-    }
-  }
-
-  prove every at, later in kept {
-    every earlier in kept[..at] {
       earlier.application.id != later.application.id
         and priority.goes_before(earlier.application, later.application, release.ballots)
     }

@@ -67,12 +67,7 @@ proof fn totals_ignore_order(
   claim are_totals_up_to(asked_for, time, release)
 
   prove identical(ordered, ordered[..end] + ordered[end..])
-  prove identical(ordered[..end].filter(filed => filed.filed_at <= time), ordered[..end])
-  prove ordered[end..].filter(filed => filed.filed_at <= time).size == 0
   prove identical(ordered.filter(filed => filed.filed_at <= time), ordered[..end])
-
-  permutation_filter(ordered, release.applications, filed => filed.filed_at <= time)
-  prove is_permutation(ordered[..end], release.applications.filter(filed => filed.filed_at <= time))
 }
 
 // A company's total always fits in an i128.
@@ -83,7 +78,5 @@ proof fn asked_fits(name: Str, applications: [Application], terms: Terms) {
   if applications.last() is some(last) {
     spec before = applications[..applications.size - 1]
     asked_fits(name, before, terms)
-    prove identical(applications, before + [last])
-    prove 0 <= last.blocks.count(block => not terms.excluded.has(block)) <= last.blocks.size
   }
 }
