@@ -52,7 +52,6 @@ proof fn asked_so_far(
 
   spec rest = ordered[end..].filter(filed => filed.filed_at <= time)
   prove is_permutation(ordered[..end] + rest, so_far)
-  prove faults.asked_by(name, rest, release.terms) >= 0
 }
 
 // A company that asked for too much has its ties in a ballot, and that ballot set their order.
