@@ -63,3 +63,13 @@ test "an application is drawn only once" {
   expect order([filed("A1", 0, "#")], [["A1", "A1"]]) fails :drawn_twice("A1")
   expect order([filed("A1", 0, "#")], [["A1"], ["A1"]]) fails :drawn_twice("A1")
 }
+
+test "the first fault is reported: in the applications as listed, then the ballots, then a tie" {
+  tied: List<Application> = [filed("A1", 0, "#"), filed("B1", 0, "#")]
+  repeated = filed("A1", 1, "")
+  unlisted = filed("Z1", 1, "")
+  expect order(tied + [repeated, unlisted], [["C1"]]) fails :repeated_id("A1")
+  expect order(tied + [unlisted, repeated], [["C1"]]) fails :unknown_company("Z1", "Z")
+  expect order(tied, [["C1"], ["C2"]]) fails :unknown_in_ballot("C1")
+  expect order(tied, [["A1", "A1"]]) fails :drawn_twice("A1")
+}
