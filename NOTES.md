@@ -16,6 +16,9 @@ None.
    the application gave them.
 9. A refusal's pieces hold each block of the remainder exactly once. Each is connected, and no two
    share a side.
+10. A release is decided just when its records are sound, and a fault that's reported is real.
+11. In a release that's decided, each id means one application, and only its own company gets its
+    notice, once.
 
 ## Other rules
 - A split remainder is refused whole, and keeps none of its pieces.
@@ -25,6 +28,8 @@ None.
 - Blocks connect only if they share a side. Corners don't connect.
 - If simultaneous rivals have no ballot, nothing is awarded, and the error names two of them. The
   program never draws a ballot or breaks such a tie by itself.
+- To tell whether a company's simultaneous filings need a ballot, what it has asked for leaves out
+  excluded land, and counts a block again for each application that asks for it, granted or not.
 - Only the remainder is judged. An application that was too large or in pieces as filed is granted
   if what's left of it passes, and one with no blocks is refused as having nothing left.
 - If several reasons apply, the first of these is recorded: nothing left, split, too small, too
@@ -35,9 +40,10 @@ None.
 - Ids and company names are matched exactly, including their case.
 - These stop the whole release: a repeated id, an unlisted company, a missing ballot, and a ballot
   that names an unknown id, repeats one from any ballot, or mixes filing times. In the command, so do
-  an unknown field and a block that's repeated in one list. Only the first fault is reported.
+  an unknown field and a block that's repeated in one list. Only the first fault is reported,
+  looking at the applications as listed, then the ballots, and last for a missing ballot.
 - Results are in priority order. Simultaneous filings follow the ballots as they're listed, and those
-  in no ballot come last, by id.
+  in no ballot come last, by id. Companies' notices are in the order of their first applications.
 - A refusal's pieces are in the order in which the application first mentions a block of each.
 - The report has a line of missed blocks for each fate, and each line keeps the application's order.
 - A company that filed nothing gets no notice.

@@ -72,25 +72,49 @@ fn main() {
 ```
 
 ## What's proved
-For every release that the library decides:
+The proofs cover `awards.award`, from the `Release` that it's given to the `Awards` or `Problem` that
+comes back. They assume that memory doesn't run out, and they stop short of the command.
+
+For every release:
+- It's decided if its records are sound, and refused otherwise. Sound means that ids are distinct,
+  companies are listed, each ballot names applications of one filing time, nobody is drawn twice,
+  and every two simultaneous rivals are in one ballot. src/faults.stet has the definitions.
+- A reported problem is true of the records that it names.
+- The call always ends, and never panics.
+
+For every release that's decided:
 - No block is granted twice, taken from excluded land, or granted to an application that didn't ask
   for it.
 - Every grant is one connected piece within the size limits, and none takes a company over its
   holding limit.
-- Every application is decided once, in order of filing time, and never against a recorded ballot.
-- An application is granted its whole remainder, unless it has a recorded reason that's true. A later
-  applicant gets a contested block only when every earlier one was refused in that way.
-- Each application has a notice for its company, which lists exactly the blocks that it missed. For
-  each, it truly says who got it, or that it's excluded or still vacant.
+- Every application is decided once, in order of filing time. Simultaneous ones follow the ballots as
+  they're listed, and those in no ballot come last, by id. The grants are listed in that order.
+- Of two simultaneous applicants for a block, one is offered it first only if a ballot drew it first.
+  If an application is refused for the holding limit, any simultaneous one of its company's that went
+  ahead of it was drawn ahead of it.
+- An application is granted its whole remainder, unless it has a recorded reason that's true, and
+  that's the first in NOTES.md's list to apply. A later applicant gets a contested block only when
+  every earlier one was refused in that way.
+- A company has one notice for each of its own applications, in priority order, and no others.
+  Companies are listed in the order of their first applications.
+- A notice lists exactly the blocks that its application missed. For each, it truly says who got it,
+  or that it's excluded or still vacant. A block that was "lost in a ballot" went to an application
+  which a recorded ballot drew ahead of this one.
 - When a remainder is refused as split, its pieces hold each of its blocks exactly once. Each piece
   is connected, and no two share a side.
 - Granted blocks, missed blocks and each piece's blocks are in the order that the application gave
   them. The pieces are in the order in which it first mentions a block of each.
 
 ## What's only tested
-- That faulty records are refused and sound ones accepted. That includes noticing a missing ballot,
-  and so also that a block "lost in a ballot" did have one.
-- Which reason is recorded when several are true, and that a company gets no notices but its own.
-  These are compared with a slow model on generated releases, as the whole result is.
-- Reading and writing JSON and the report's text, including that they keep the blocks in order.
-- The exit codes, and that nothing crashes.
+- That simultaneous applications which aren't rivals get the same awards in any order, so that no
+  ballot among them could matter. That's compared with a slow model on generated releases, as the
+  whole result is.
+- Which problem is reported, when the records have several.
+- Reading the JSON, including its times and its refusal of unknown fields and repeated blocks.
+- Writing the JSON, the report and the error messages, including that they leave no block out and
+  keep the blocks in order.
+- The exit codes, that the command doesn't crash, and that it copes with a million blocks.
+
+## What's checked at run time
+- That `1 <= min_blocks <= max_blocks`, and that no limit or holding is negative, as the terms are
+  made. The command refuses a file that breaks these, and a caller's own code that does so panics.
