@@ -97,6 +97,20 @@ test "a nanosecond in the file separates two filings" with scenarios {
   })
 }
 
+test "a filing in a leap second is refused, and isn't put behind a later one" with scenarios {
+  input = """
+    \{"terms": \{"min_blocks": 1, "max_blocks": 1, "companies": \{"A": \{"holding_limit": 9}}},
+     "applications": [
+       \{"id": "E1", "company": "A", "filed_at": "2016-12-31T23:59:60.9Z", "blocks": [[0, 0]]},
+       \{"id": "E2", "company": "A", "filed_at": "2017-01-01T00:00:00.1Z", "blocks": [[0, 0]]}]}
+    """
+  message = `"applications[0].filed_at": must be a date and time, such as 2026-01-02T03:04:05Z, and not in a leap second`
+  with_tool(() => {
+    expect run_command("", input: input)
+      == CommandResult { exit_code: 1, stderr: "claims: {message}\n" }
+  })
+}
+
 test "a company's simultaneous filings that pass its limit are refused without a ballot"
     with scenarios {
   input =
