@@ -36,7 +36,8 @@ None.
   large, over the holding limit.
 - A refusal is final, and uses up none of the company's holding limit.
 - A company's own applications compete with each other like anyone else's.
-- Filings are simultaneous only if their times agree to the nanosecond, in whatever time zone.
+- Filings are simultaneous only if their times agree to the nanosecond, in whatever time zone. Finer
+  digits are dropped. A file with a time in a leap second (23:59:60) is refused.
 - Ids and company names are matched exactly, including their case.
 - These stop the whole release: a repeated id, an unlisted company, a missing ballot, and a ballot
   that names an unknown id, repeats one from any ballot, or mixes filing times. In the command, so do

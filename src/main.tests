@@ -54,7 +54,7 @@ test "a slip in the file is refused" with scenarios {
     expect_refused(
       "10:30:00+08:00",
       "10:30:00",
-      `"applications[2].filed_at": must be a date and time, such as 2026-01-02T03:04:05Z`,
+      `"applications[2].filed_at": must be a date and time, such as 2026-01-02T03:04:05Z, and not in a leap second`,
     )
   })
 }

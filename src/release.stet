@@ -27,6 +27,39 @@ pub fn Company.room(self) -> Int { @holding_limit - @already_held }
 
 pub data Application { id: Text, company: Text, filed_at: Timestamp, blocks: Set<Block> }
 
+// An application is read from JSON by way of this, so that its time is checked as it was written.
+data WrittenApplication { id: Text, company: Text, filed_at: WrittenTime, blocks: Set<Block> }
+
+pub Application is Json
+
+pub Application is StandIn {
+  fn stand_in(self) -> WrittenApplication {
+    Application { id, company, filed_at, blocks } = self
+    WrittenApplication { id, company, filed_at: WrittenTime { time: filed_at }, blocks }
+  }
+
+  fn from_stand_in(take written: WrittenApplication) -> Application? {
+    WrittenApplication { id, company, filed_at, blocks } = take written
+    Application { id, company, filed_at: filed_at.time, blocks }
+  }
+}
+
+data WrittenTime { time: Timestamp }
+
+WrittenTime is Shown, FromText {
+  misfit = "must be a date and time, such as 2026-01-02T03:04:05Z, and not in a leap second"
+
+  fn text(self) -> Text { @time.text() }
+
+  // `Timestamp.parse` moves a leap second into the next one, which could put it behind a later
+  // filing.
+  fn read(text: Str) -> WrittenTime? {
+    seconds = try text.split(':').get(2)
+    if seconds.starts_with("60") { return none }
+    WrittenTime { time: Timestamp.parse(text) catch _ { return none } }
+  }
+}
+
 // A fault in the records, which stops the whole release from being decided.
 pub type Problem =
   | repeated_id(id: Text)
