@@ -26,3 +26,17 @@ test "a name can't forge a line" {
   report = report_on([filed("A1\n  B1", 0, "##")])
   expect report.lines().size == report_on([filed("A1", 0, "##")]).lines().size
 }
+
+test "an id can't pass for someone else's grant, or for a line of another notice" {
+  grant = "A1 to B: (5,5) (5,6)"
+  expect report_on([filed(grant, 0, "##")]).lines()[1]
+    == `  "A1 to B: (5,5) (5,6)" to A: (0,0) (1,0)`
+
+  indented = Application { ..filed("A2", 1, "/##"), id: "  excluded land" }
+  expect report_on([filed("A1", 0, "##"), indented]).lines().last()
+    == `  "  excluded land": granted 2 blocks`
+}
+
+test "ids that differ only in what can't be seen are told apart" {
+  expect report_on([filed("A1\t", 0, "##")]) != report_on([filed("A1\n", 0, "##")])
+}
