@@ -1,0 +1,112 @@
+// Whatever an id or a company is called, a reader can tell just who's meant.
+import ./awards
+import ./release { Application, Company, Problem, Release, Terms }
+import ./report
+import ./samples { filed }
+
+// Pieces of names, of the report's own wording, and of what can't be seen.
+table Fragment | text: Str {
+  word         | "Acme"
+  accented     | "Érzé"
+  space        | " "
+  to           | " to "
+  possessive   | "'s "
+  colon        | ": "
+  block        | "(5,5)"
+  quote        | `"`
+  backslash    | `\`
+  escape       | `\u{a}`
+  line_break   | "\n"
+  no_break     | "\u{a0}"
+  zero_width   | "\u{200b}"
+  filler       | "\u{3164}"
+  reversal     | "\u{202e}"
+}
+
+type Fragments = [Fragment?; 4]
+
+fn spelled(fragments: Fragments) -> Text { fragments.filter_map(each => (try each).text).join("") }
+
+// Reads the name that the text begins with, as a person would, and returns it with what's left.
+// Unless it's in quotes, they take it to stop at the first `end`, and overlook any extra spaces.
+fn read_name(text: Str, end: Str) -> (Text, Text) {
+  expect text.chars.all(c => c is ' '..='~' | 'É' | 'é')
+  var rest: Text = text.strip_prefix(`"`) else {
+    (bare, _) = text.cut_text(end)
+    expect not bare.is_blank()
+    return (bare.words().list().join(" "), text[bare.size..])
+  }
+
+  var name = ""
+  while not rest.starts_with(`"`) {
+    if rest.strip_prefix(`\u{`) is some(escaped) {
+      (digits, some(after)) = escaped.cut('}') else panic("the escape isn't closed")
+      code = digits.parse_digits(16) else panic("the escape isn't in hex")
+      name.push_char(Char.of(u32(code)) else panic("the escape isn't a character"))
+      rest = after
+    } else {
+      literal = rest.trim_prefix(`\`)
+      next = literal.char_list()[0]
+      name.push_char(next)
+      rest = literal[next.utf8_size()..]
+    }
+  }
+
+  (name, rest[1..])
+}
+
+// Expects the line to be `before`, then the name, then `after`. Returns what follows those.
+fn expect_name(line: Str, before: Str, name: Str, after: Str) -> Text {
+  expect line.starts_with(before)
+  (found, rest) = read_name(line[before.size..], after)
+  expect found == name
+  expect rest.starts_with(after)
+  rest[after.size..]
+}
+
+test "every name in the report reads back as it was filed" (a: Fragments, b: Fragments) {
+  id = spelled(a)
+  company = spelled(b)
+  var terms = Terms { min_blocks: 1, max_blocks: 1, companies: Map() }
+  for name in [company, "Z"] { terms.companies[name] = Company { holding_limit: 1 } }
+  applications: List<Application> = [
+    Application { ..filed("A1", 0, "#"), id, company },
+    filed("Z1", 1, "#"),
+  ]
+  text = report.text_of(awards.award(Release { terms, applications }))
+  [_, grant, _, heading, result, _, _, _, miss] = text.lines() else panic("a line was forged")
+
+  expect expect_name(expect_name(grant, "  ", id, " to "), "", company, ":") == " (0,0)"
+  expect expect_name("{heading}:", "Notice to ", company, ":") == ""
+  expect expect_name(result, "  ", id, ":") == " granted 1 block"
+
+  // Both names are written as they are in the grant.
+  written_id = result[2..].trim_suffix(": granted 1 block")
+  written_company = heading.trim_prefix("Notice to ")
+  expect miss == "    taken by {written_company}'s {written_id}, which was filed earlier: (0,0)"
+}
+
+test "every name in a problem's message reads back as it was filed" (a: Fragments, b: Fragments) {
+  first = spelled(a)
+  second = spelled(b)
+  _ = expect_name(
+    Problem.repeated_id(first).message() + " ",
+    "two applications have the id ",
+    first,
+    " ",
+  )
+  _ = expect_name(Problem.unknown_in_ballot(first).message(), "a ballot names ", first, ", which")
+  _ = expect_name(Problem.drawn_twice(first).message(), "", first, " appears")
+
+  unlisted = expect_name(Problem.unknown_company(first, second).message(), "", first, " was ")
+  _ = expect_name(unlisted, "filed by ", second, ", which")
+
+  pairs: [Problem; 3] = [
+    :not_simultaneous(first, second),
+    :overlap_needs_ballot(first, second),
+    :limit_needs_ballot(first, second),
+  ]
+  for problem in pairs {
+    _ = expect_name(expect_name(problem.message(), "", first, " "), "and ", second, " ")
+  }
+}
