@@ -39,6 +39,9 @@ None.
 - Filings are simultaneous only if their times agree to the nanosecond, in whatever time zone. Finer
   digits are dropped. A file with a time in a leap second (23:59:60) is refused.
 - Ids and company names are matched exactly, including their case.
+- In the report and in messages, a name is put in quotes if it's empty, or has a colon, a quote or a
+  character that can't be seen, which is written as in `\u{a}`. So is an id with any space, and a
+  company with a space at either end or two together.
 - These stop the whole release: a repeated id, an unlisted company, a missing ballot, and a ballot
   that names an unknown id, repeats one from any ballot, or mixes filing times. In the command, so do
   an unknown field and a block that's repeated in one list. Only the first fault is reported,

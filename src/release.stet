@@ -3,6 +3,7 @@ import json { Json }
 import time { Timestamp }
 import ./faults
 import ./grid { Block }
+import ./names { shown_company, shown_id }
 
 pub data Release is Json {
   terms: Terms,
@@ -72,18 +73,21 @@ pub type Problem =
 
 pub fn Problem.message(self) -> Text {
   match self {
-    :repeated_id(id) => "two applications have the id {id}"
-    :unknown_company(id, company) => "{id} was filed by {company}, which isn't among the companies"
-    :unknown_in_ballot(id) => "a ballot names {id}, which isn't an application"
-    :not_simultaneous(a, b) => "{a} and {b} are in one ballot, but weren't filed at the same time"
-    :drawn_twice(id) => "{id} appears twice in the ballots"
+    :repeated_id(id) => "two applications have the id {shown_id(id)}"
+    :unknown_company(id, company) =>
+      "{shown_id(id)} was filed by {shown_company(company)}, which isn't among the companies"
+    :unknown_in_ballot(id) => "a ballot names {shown_id(id)}, which isn't an application"
+    :not_simultaneous(a, b) => "{both(a, b)} are in one ballot, but weren't filed at the same time"
+    :drawn_twice(id) => "{shown_id(id)} appears twice in the ballots"
     :overlap_needs_ballot(a, b) =>
-      "{a} and {b} were filed at the same time and overlap, so one ballot has to order them"
+      "{both(a, b)} were filed at the same time and overlap, so one ballot has to order them"
     :limit_needs_ballot(a, b) =>
-      "{a} and {b} were filed at the same time by a company that asks for more than it may hold, "
+      "{both(a, b)} were filed at the same time by a company that asks for more than it may hold, "
         + "so one ballot has to order them"
   }
 }
+
+fn both(a: Str, b: Str) -> Text { "{shown_id(a)} and {shown_id(b)}" }
 
 // Checks that the records refer to each other properly.
 pub fn Release.check(self) {

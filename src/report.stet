@@ -1,28 +1,25 @@
 // The awards as text for people: the grants, and then each company's notices.
-import printf
 import ./awards { Awards }
 import ./grid { Block }
+import ./names { shown_company, shown_id }
 import ./notices { Fate, Holder, Notice }
 import ./verdict { Refusal }
 
 pub fn text_of(awards: Awards) -> Text {
   var report = "Grants\n"
-  if awards.grants.is_empty() { add_line(edit report, "  none") }
+  if awards.grants.is_empty() { report.add("  none\n") }
   for grant in awards.grants {
-    add_line(edit report, "  {grant.application} to {grant.company}: {listed(grant.blocks)}")
+    title = "{shown_id(grant.application)} to {shown_company(grant.company)}"
+    report.add("  {title}: {listed(grant.blocks)}\n")
   }
 
   for company, told in awards.notices {
-    report.add("\n")
-    add_line(edit report, "Notice to {company}")
+    report.add("\nNotice to {shown_company(company)}\n")
     for notice in told { add_notice(edit report, notice) }
   }
 
   report
 }
-
-// Names come from applicants, so a line break in one mustn't forge a line of the report.
-fn add_line(edit report: Text, line: Str) { report.add("{printf.replace_control_chars(line)}\n") }
 
 fn add_notice(edit report: Text, notice: Notice) {
   result = match notice.refusal {
@@ -30,9 +27,9 @@ fn add_notice(edit report: Text, notice: Notice) {
     some(refusal) => "refused, because {reason(refusal)}"
   }
 
-  add_line(edit report, "  {notice.application}: {result}")
+  report.add("  {shown_id(notice.application)}: {result}\n")
   if notice.refusal is some(:split(split)) {
-    for piece in split.pieces { add_line(edit report, "    piece: {listed(piece)}") }
+    for piece in split.pieces { report.add("    piece: {listed(piece)}\n") }
   }
 
   var blocks_by_fate = Map<Fate, Set<Block>>()
@@ -40,9 +37,7 @@ fn add_notice(edit report: Text, notice: Notice) {
     blocks_by_fate.get_or_insert(miss.fate, Set()).add(miss.block)
   }
 
-  for fate, blocks in blocks_by_fate {
-    add_line(edit report, "    {described(fate)}: {listed(blocks)}")
-  }
+  for fate, blocks in blocks_by_fate { report.add("    {described(fate)}: {listed(blocks)}\n") }
 }
 
 fn reason(refusal: Refusal) -> Text {
@@ -65,7 +60,9 @@ fn described(fate: Fate) -> Text {
   }
 }
 
-fn named(holder: Holder) -> Text { "{holder.company}'s {holder.application}" }
+fn named(holder: Holder) -> Text {
+  "{shown_company(holder.company)}'s {shown_id(holder.application)}"
+}
 
 fn counted(blocks: Size) -> Text {
   if blocks == 1 { "1 block" } else { "{blocks} blocks" }

@@ -1,0 +1,30 @@
+// How ids and company names are written for people. They come from applicants, so one that could
+// pass for another name, or for the text around it, is put in quotes.
+import unicode
+
+// An id with a space in it could read as "E1 to Acme".
+pub fn shown_id(id: Str) -> Text {
+  if is_plain_word(id) { id } else { quoted(id) }
+}
+
+pub fn shown_company(name: Str) -> Text {
+  if name.split(' ').all(is_plain_word) { name } else { quoted(name) }
+}
+
+fn is_plain_word(word: Str) -> Bool {
+  not word.is_empty() and word.chars.all(c => is_visible(c) and c is not ' ' | ':' | '"')
+}
+
+fn is_visible(c: Char) -> Bool {
+  unicode.is_printable(c) and not unicode.is_default_ignorable(c)
+}
+
+fn quoted(name: Str) -> Text {
+  var text: Text = `"`
+  for c in name.chars {
+    if c is '"' | '\\' { text.push('\\') }
+    if is_visible(c) { text.push_char(c) } else { text.add("\\u\{{Int(c).to_radix(16, 1)}}") }
+  }
+
+  text + `"`
+}
