@@ -47,14 +47,13 @@ excluded. So do two from one company, if its applications up to that time togeth
 than it may hold. One ballot of everything that was filed at that time always suffices.
 
 ## The library
-`awards.award` takes a `Release` and returns its grants and notices, or fails with a
-`release.Problem`. It reads and writes nothing. From a file in src/:
+`claims.award` takes a `Release` and returns its grants and notices, or fails with a `Problem`. It
+reads and writes nothing. [claims.stet](claims.stet) lists the types. In your own project, run
+`stet add THIS_FOLDER geology/claims`, and then:
 
 ```stet
 import time { Timestamp }
-import ./awards
-import ./grid { Block }
-import ./release { Application, Company, Release, Terms }
+import geology/claims { Application, Block, Company, Release, Terms }
 
 fn main() {
   var terms = Terms { min_blocks: 1, max_blocks: 70, companies: Map() }
@@ -66,13 +65,13 @@ fn main() {
     blocks: Set.of([Block { column: 0, row: 0 }, Block { column: 1, row: 0 }]),
   }
 
-  awarded = awards.award(Release { terms, applications: [application] })
+  awarded = claims.award(Release { terms, applications: [application] })
   for grant in awarded.grants { Console.print("{grant.company} gets {grant.blocks.size} blocks") }
 }
 ```
 
 ## What's proved
-The proofs cover `awards.award`, from the `Release` that it's given to the `Awards` or `Problem` that
+The proofs cover `claims.award`, from the `Release` that it's given to the `Awards` or `Problem` that
 comes back. They assume that memory doesn't run out, and they stop short of the command.
 
 For every release:

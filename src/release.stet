@@ -90,7 +90,7 @@ pub fn Problem.message(self) -> Text {
 fn both(a: Str, b: Str) -> Text { "{shown_id(a)} and {shown_id(b)}" }
 
 // Checks that the records refer to each other properly.
-pub fn Release.check(self) {
+internal fn Release.check(self) {
   claim succeeds == faults.is_consistent(self)
   claim if fails problem { faults.is_true(problem, self) }
 
