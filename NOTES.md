@@ -45,7 +45,8 @@ None.
 - These stop the whole release: a repeated id, an unlisted company, a missing ballot, and a ballot
   that names an unknown id, repeats one from any ballot, or mixes filing times. In the command, so do
   an unknown field and a block that's repeated in one list. Only the first fault is reported,
-  looking at the applications as listed, then the ballots, and last for a missing ballot.
+  looking at the applications as listed, then at the ballots for an unknown id or mixed times, then
+  for an id that's drawn twice, and last for a missing ballot.
 - Results are in priority order. Simultaneous filings follow the ballots as they're listed, and those
   in no ballot come last, by id. Companies' notices are in the order of their first applications.
 - A refusal's pieces are in the order in which the application first mentions a block of each.

@@ -59,6 +59,26 @@ test "a slip in the file is refused" with scenarios {
   })
 }
 
+test "a limit can't be left out, or be below its least" with scenarios {
+  limit = `"Boreal": {"holding_limit": 10}`
+  too_low = "must be at least 0, and not too large"
+  with_tool(() => {
+    expect_refused(limit, `"Boreal": {}`, `"terms.companies.*.holding_limit, line 8": is needed`)
+    expect_refused(`"min_blocks": 2,`, "", `"terms.min_blocks": is needed`)
+    expect_refused(`"max_blocks": 6,`, "", `"terms.max_blocks": is needed`)
+    expect_refused(`n_blocks": 2`, `n_blocks": 0`, `"terms": needs 1 <= min_blocks <= max_blocks`)
+    expect_refused(": 10}", ": -1}", `"terms.companies.*.holding_limit, line 8": ` + too_low)
+    expect_refused(`held": 6`, `held": -1`, `"terms.companies.*.already_held, line 7": ` + too_low)
+  })
+}
+
+test "a company holds nothing already, unless the file says so" with scenarios {
+  input = example.replace(`10, "already_held": 6`, "4")
+  with_tool(() => {
+    expect run_command("", input: input).stdout.contains("2 blocks on top of 3 held would pass")
+  })
+}
+
 test "records that disagree are refused" with scenarios {
   with_tool(() => {
     expect_refused("E4", "E3", "two applications have the id E3")

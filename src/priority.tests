@@ -71,5 +71,6 @@ test "the first fault is reported: in the applications as listed, then the ballo
   expect order(tied + [repeated, unlisted], [["C1"]]) fails :repeated_id("A1")
   expect order(tied + [unlisted, repeated], [["C1"]]) fails :unknown_company("Z1", "Z")
   expect order(tied, [["C1"], ["C2"]]) fails :unknown_in_ballot("C1")
+  expect order(tied, [["A1", "A1"], ["C1"]]) fails :unknown_in_ballot("C1")
   expect order(tied, [["A1", "A1"]]) fails :drawn_twice("A1")
 }

@@ -22,6 +22,13 @@ test "refusals for size give their numbers" {
     """
 }
 
+test "a split refusal counts its pieces" {
+  for count in 2..=5 {
+    expect report_on([filed("A1", 0, "#.".repeat(count))])
+      .contains("  A1: refused, because what was left is in {count} pieces\n")
+  }
+}
+
 test "a name can't forge a line" {
   report = report_on([filed("A1\n  B1", 0, "##")])
   expect report.lines().size == report_on([filed("A1", 0, "##")]).lines().size
