@@ -1,7 +1,18 @@
 # Notes
 
 ## Open questions about the spec
-None.
+1. **Should a ballot be demanded where no draw could change the awards?** Today it can be. A company
+   that may hold 7 blocks is refused 6, and later files for two separate blocks at once. That stops
+   the release until those two have a ballot, though both get their block either way. Counting what
+   it was granted, in place of what it asked for, would spare many such ballots, but the team could
+   then no longer tell from the filings alone which ballots to hold.
+2. **Should names have a limit on their length?** There's none. Each missed block holds a copy of its
+   taker's id and company, so an id of 20,000 letters that takes 40,000 blocks from a rival needs
+   800 MB, or 2.3 GB as JSON, from a file of 0.7 MB. That matters if applicants choose their own ids.
+   The cure is a limit, or JSON that names each taker once.
+3. **Can a filing time be in a leap second, or finer than a nanosecond?** The first is refused. The
+   second is cut to the nanosecond, so two such filings can tie, and a ballot can then put the later
+   one first. The alternative is to keep both kinds exactly, with a type of our own for the time.
 
 ## Rules that must always hold
 1. No block is granted twice.

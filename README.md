@@ -28,7 +28,9 @@ company, such as:
         excluded land: (4,1)
 
 It exits with 0 once the release is decided, 1 if the records are faulty, 2 for a wrong option or
-input that can't be read, and 3 if output was lost. A million blocks take about a second and 400 MB.
+input that can't be read, and 3 if output was lost. If the reader of a pipe goes away, it ends
+quietly with 141. A million blocks take a second or two and up to 400 MB, or 900 MB if each is an
+application of its own. Very long names take more.
 
 ### The input
 [examples/copper-ridge.json](examples/copper-ridge.json) uses every field. A block is
@@ -39,7 +41,7 @@ input that can't be read, and 3 if output was lost. A million blocks take about 
 | `terms.min_blocks`, `terms.max_blocks` | The smallest and the largest grant |
 | `terms.excluded` | Blocks that nobody may have. Optional |
 | `terms.companies` | For each applicant's name, its `holding_limit` in blocks, and optionally how many it has `already_held` |
-| `applications` | Each has an `id`, a `company`, its `blocks`, and `filed_at`, an RFC 3339 time with an offset |
+| `applications` | Each has an `id`, a `company`, its `blocks`, and `filed_at`, an RFC 3339 time with an offset, which can't be in a leap second |
 | `ballots` | Each lists the ids of simultaneous applications, with the winner first. Optional |
 
 Two simultaneous applications have to be in the same ballot if they share a block that isn't
@@ -109,9 +111,11 @@ For every release that's decided:
   ballot among them could matter. That's compared with a slow model on generated releases, as the
   whole result is.
 - Which problem is reported, when the records have several.
-- Reading the JSON, including its times and its refusal of unknown fields and repeated blocks.
+- Reading the JSON, including that its times keep their order, and its refusal of unknown fields and
+  repeated blocks.
 - Writing the JSON, the report and the error messages, including that they leave no block out and
-  keep the blocks in order.
+  keep the blocks in order, and that no name can pass for other text.
+- That another project can add the library and run the sample above.
 - The exit codes, that the command doesn't crash, and that it copes with a million blocks.
 
 ## What's checked at run time
