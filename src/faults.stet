@@ -1,5 +1,6 @@
 // What it means for a release's records to be sound, and for a reported problem to be true.
 // Only claims use this. It shares no code with the checks that it judges.
+import ./grid { Block }
 import ./release { Application, Problem, Release, Terms }
 
 // These are the releases that have to be decided.
@@ -29,10 +30,16 @@ pub spec fn has_distinct_ids(applications: [Application]) -> Bool {
   }
 }
 
-// Ids are distinct, companies are listed, and each ballot names applications of one filing time.
+pub spec fn has_sound_targets(filed: Application) -> Bool {
+  every target in filed.targets { filed.accept_part and filed.blocks.has(target) }
+}
+
+// Ids are distinct, companies are listed, targets are sound, and each ballot names applications of
+// one filing time.
 pub spec fn is_consistent(release: Release) -> Bool {
   has_distinct_ids(release.applications)
     and (every filed in release.applications { release.terms.companies.has(filed.company) })
+    and (every filed in release.applications { has_sound_targets(filed) })
     and every ballot in release.ballots { is_of_one_time(ballot, release.applications) }
 }
 
@@ -92,6 +99,13 @@ pub spec fn is_undrawn_tie(a: Application, b: Application, ballots: [List<Text>]
   a.id != b.id and a.filed_at == b.filed_at and not are_in_one_ballot(a.id, b.id, ballots)
 }
 
+spec fn is_first_unknown_target(block: Block, filed: Application) -> Bool {
+  targets = filed.targets.keys()
+  not filed.blocks.has(block) and any at, target in targets {
+    target == block and every earlier in targets[..at] { filed.blocks.has(earlier) }
+  }
+}
+
 // The release has this fault, in the records that the problem names.
 pub spec fn is_true(problem: Problem, release: Release) -> Bool {
   Release { terms, applications, ballots } = release
@@ -101,6 +115,12 @@ pub spec fn is_true(problem: Problem, release: Release) -> Bool {
     }
     :unknown_company(id, company) => not terms.companies.has(company)
       and any a in applications { a.id == id and a.company == company }
+    :targets_without_part(id) => any a in applications {
+      a.id == id and a.targets.size > 0 and not a.accept_part
+    }
+    :unknown_target(id, target) => any a in applications {
+      a.id == id and a.accept_part and is_first_unknown_target(target, a)
+    }
     :unknown_in_ballot(id) => is_drawn(id, ballots) and every a in applications { a.id != id }
     :not_simultaneous(first, second) => are_in_one_ballot(first, second, ballots)
       and any a in applications {

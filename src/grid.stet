@@ -11,6 +11,8 @@ pub Block is StandIn {
   fn from_stand_in(take pair: (Int, Int)) -> Block? { Block { column: pair.0, row: pair.1 } }
 }
 
+pub fn shown_block(block: Block) -> Text { "({block.column},{block.row})" }
+
 // Blocks touch if they share a side. A corner isn't enough.
 pub spec fn touches(a: Block, b: Block) -> Bool {
   (a.column - b.column).abs() + (a.row - b.row).abs() == 1

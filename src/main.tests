@@ -107,6 +107,29 @@ test "records that disagree are refused" with scenarios {
   })
 }
 
+test "faulty targets are refused" with scenarios {
+  id = `"id": "E1",`
+  targets = `"targets": [[2, 1], [9, 9], [8, 8]],`
+  accepting = id + `"accept_part": true,`
+  with_tool(() => {
+    expect_refused(id, accepting + targets, "E1 has the target (9,9), which isn't among its blocks")
+    expect_refused(id, id + targets, "E1 has targets but doesn't accept part")
+    expect_refused(
+      id,
+      accepting + `"targets": [[2, 1], [2, 1]],`,
+      `"applications[0].targets[1]": appears twice`,
+    )
+  })
+}
+
+test "an empty list of targets is the same as none" with scenarios {
+  id = `"id": "E1",`
+  input = example.replace(id, id + `"targets": [], "accept_part": ` + each("true,", "false,"))
+  with_tool(() => {
+    expect run_command("", input: input) == CommandResult { stdout: example_report }
+  })
+}
+
 test "a nanosecond in the file separates two filings" with scenarios {
   with_tool(() => {
     expect_refused(

@@ -1,5 +1,6 @@
 // Whatever an id or a company is called, a reader can tell just who's meant.
 import ./awards
+import ./grid { Block }
 import ./release { Application, Company, Problem, Release, Terms }
 import ./report
 import ./samples { filed }
@@ -97,6 +98,9 @@ test "every name in a problem's message reads back as it was filed" (a: Fragment
   )
   _ = expect_name(Problem.unknown_in_ballot(first).message(), "a ballot names ", first, ", which")
   _ = expect_name(Problem.drawn_twice(first).message(), "", first, " appears")
+  _ = expect_name(Problem.targets_without_part(first).message(), "", first, " has")
+  target = Block { column: 0, row: 0 }
+  _ = expect_name(Problem.unknown_target(first, target).message(), "", first, " has")
 
   unlisted = expect_name(Problem.unknown_company(first, second).message(), "", first, " was ")
   _ = expect_name(unlisted, "filed by ", second, ", which")

@@ -2,7 +2,7 @@
 import json { Json }
 import time { Timestamp }
 import ./faults
-import ./grid { Block }
+import ./grid { Block, shown_block }
 import ./names { shown_company, shown_id }
 
 pub data Release is Json {
@@ -26,22 +26,40 @@ pub data Company { holding_limit: Size, already_held: Size = 0 }
 // How many blocks the company may be granted. It's negative if the company is already over.
 pub fn Company.room(self) -> Int { @holding_limit - @already_held }
 
-pub data Application { id: Text, company: Text, filed_at: Timestamp, blocks: Set<Block> }
+pub data Application {
+  id: Text,
+  company: Text,
+  filed_at: Timestamp,
+  blocks: Set<Block>,
+  // Whether it would take part of a remainder that can't be granted whole.
+  accept_part: Bool = false,
+  // Some of its blocks, most wanted first, around which that part is chosen.
+  targets: Set<Block> = Set(),
+}
 
 // An application is read from JSON by way of this, so that its time is checked as it was written.
-data WrittenApplication { id: Text, company: Text, filed_at: WrittenTime, blocks: Set<Block> }
+data WrittenApplication {
+  id: Text,
+  company: Text,
+  filed_at: WrittenTime,
+  blocks: Set<Block>,
+  accept_part: Bool = false,
+  targets: Set<Block> = Set(),
+}
+
+pub WrittenApplication is Json { omits_defaults = true }
 
 pub Application is Json
 
 pub Application is StandIn {
   fn stand_in(self) -> WrittenApplication {
-    Application { id, company, filed_at, blocks } = self
-    WrittenApplication { id, company, filed_at: WrittenTime { time: filed_at }, blocks }
+    Application { id, company, filed_at: time, blocks, accept_part, targets } = self
+    WrittenApplication { id, company, filed_at: WrittenTime { time }, blocks, accept_part, targets }
   }
 
   fn from_stand_in(take written: WrittenApplication) -> Application? {
-    WrittenApplication { id, company, filed_at, blocks } = take written
-    Application { id, company, filed_at: filed_at.time, blocks }
+    WrittenApplication { id, company, filed_at, blocks, accept_part, targets } = take written
+    Application { id, company, filed_at: filed_at.time, blocks, accept_part, targets }
   }
 }
 
@@ -65,6 +83,8 @@ WrittenTime is Shown, FromText {
 pub type Problem =
   | repeated_id(id: Text)
   | unknown_company(id: Text, company: Text)
+  | targets_without_part(id: Text)
+  | unknown_target(id: Text, target: Block)
   | unknown_in_ballot(id: Text)
   | not_simultaneous(first: Text, second: Text)
   | drawn_twice(id: Text)
@@ -76,6 +96,9 @@ pub fn Problem.message(self) -> Text {
     :repeated_id(id) => "two applications have the id {shown_id(id)}"
     :unknown_company(id, company) =>
       "{shown_id(id)} was filed by {shown_company(company)}, which isn't among the companies"
+    :targets_without_part(id) => "{shown_id(id)} has targets but doesn't accept part"
+    :unknown_target(id, target) =>
+      "{shown_id(id)} has the target {shown_block(target)}, which isn't among its blocks"
     :unknown_in_ballot(id) => "a ballot names {shown_id(id)}, which isn't an application"
     :not_simultaneous(a, b) => "{both(a, b)} are in one ballot, but weren't filed at the same time"
     :drawn_twice(id) => "{shown_id(id)} appears twice in the ballots"
@@ -104,9 +127,20 @@ internal fn Release.check(self) {
     if not @terms.companies.has(application.company) {
       fail Problem.unknown_company(id, application.company)
     }
+
+    application.check_targets()
   }
 
   for ballot in @ballots { @check_ballot(ballot, filing_times) }
+}
+
+fn Application.check_targets(self) {
+  claim succeeds == faults.has_sound_targets(self)
+
+  if not @accept_part and not @targets.is_empty() { fail Problem.targets_without_part(@id) }
+  if @targets.keys().first_where(target => not @blocks.has(target)) is some(target) {
+    fail Problem.unknown_target(@id, target)
+  }
 }
 
 spec fn are_times_of(filing_times: Map<Text, Timestamp>, applications: [Application]) -> Bool {

@@ -1,6 +1,6 @@
 // The awards as text for people: the grants, and then each company's notices.
 import ./awards { Awards }
-import ./grid { Block }
+import ./grid { Block, shown_block }
 import ./names { shown_company, shown_id }
 import ./notices { Fate, Holder, Notice }
 import ./verdict { Refusal }
@@ -68,6 +68,4 @@ fn counted(blocks: Size) -> Text {
   if blocks == 1 { "1 block" } else { "{blocks} blocks" }
 }
 
-fn listed(blocks: Set<Block>) -> Text {
-  blocks.map(block => "({block.column},{block.row})").join(" ")
-}
+fn listed(blocks: Set<Block>) -> Text { blocks.map(shown_block).join(" ") }
