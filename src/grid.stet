@@ -94,7 +94,7 @@ spec fn has_all_around(ground: Set<Block>, piece: Set<Block>, block: Block) -> B
   }
 }
 
-fn Block.neighbors(self) -> List<Block> {
+pub fn Block.neighbors(self) -> List<Block> {
   claim every other: Block { result.has(other) == touches(self, other) }
 
   var found = List<Block>()
@@ -142,7 +142,7 @@ fn piece_around(ground: Set<Block>, start: Block) -> Set<Block> {
 
 // Returns the same blocks in the ground's order. Filtering the ground for each piece would be slow
 // when there are many, and `intersection` has no claim about its order.
-fn reordered(piece: Set<Block>, ground: Set<Block>) -> Set<Block> {
+pub fn reordered(piece: Set<Block>, ground: Set<Block>) -> Set<Block> {
   proved require ground.has_all(piece)
   claim every block: Block { result.has(block) == piece.has(block) }
   claim is_in_order_of(result.keys(), ground)
