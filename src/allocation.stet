@@ -4,17 +4,16 @@ part proofs/allocation
 import time { Timestamp }
 import ./faults
 import ./grid { Block, is_connected }
+import ./outcomes { Outcome }
 import ./priority
 import ./release { Application, Release, Terms }
-import ./verdict { Refusal }
+import ./verdict
 
-// The remainder is the ground that was still open to the application when its turn came. All of it
-// is granted, unless there's a refusal, and then all of it is left for later applicants.
-pub data Decision { application: Application, remainder: Set<Block>, refusal: Refusal? }
+// The remainder is the ground that was still open to the application when its turn came. Whatever
+// the outcome doesn't grant of it is left for later applicants.
+pub data Decision { application: Application, remainder: ProofOnly<Set<Block>>, outcome: Outcome }
 
-pub spec fn Decision.grants(self, block: Block) -> Bool {
-  @refusal is none and @remainder.has(block)
-}
+pub spec fn Decision.grants(self, block: Block) -> Bool { @outcome.granted.has(block) }
 
 // The decisions are in priority order, and a decision's position is called its rank.
 pub type Allocation {
@@ -45,7 +44,7 @@ pub type Allocation {
   }
   claim every rank, decision in @decisions {
     every block in decision.remainder {
-      if decision.refusal is none { @grant_ranks.get(block) == rank }
+      if decision.outcome.refusal is none { @grant_ranks.get(block) == rank }
     }
   }
   claim every name: Text {
@@ -68,7 +67,7 @@ spec fn may_precede(a: Application, b: Application, terms: Terms, ballots: [List
 spec fn limits_follow_ballots(allocation: Allocation) -> Bool {
   every rank, later in allocation.decisions {
     every earlier in allocation.decisions[..rank] {
-      if later.refusal is some(:over_holding_limit(_))
+      if later.outcome.refusal is some(:over_holding_limit(_))
           and earlier.application.company == later.application.company
           and earlier.application.filed_at == later.application.filed_at {
         priority.was_drawn_before(earlier.application.id, later.application.id, allocation.ballots)
@@ -79,7 +78,7 @@ spec fn limits_follow_ballots(allocation: Allocation) -> Bool {
 
 spec fn granted_to(company: Str, decisions: [Decision]) -> Int {
   decisions.sum(decision => {
-    if decision.refusal is none and decision.application.company == company {
+    if decision.outcome.refusal is none and decision.application.company == company {
       decision.remainder.size
     } else {
       0
@@ -93,7 +92,9 @@ spec fn follows_the_rules(terms: Terms, earlier: [Decision], decision: Decision)
   held = company.already_held + granted_to(name, earlier)
   has_the_open_ground(terms, earlier, decision)
     and grid.is_in_order_of(decision.remainder.keys(), decision.application.blocks)
-    and verdict.is_right(decision.refusal, terms, decision.remainder, held, company.holding_limit)
+    and verdict.is_right(
+      decision.outcome.refusal, terms, decision.remainder, held, company.holding_limit,
+    )
 }
 
 spec fn has_the_open_ground(terms: Terms, earlier: [Decision], decision: Decision) -> Bool {
@@ -160,16 +161,21 @@ fn Allocation.decide(edit self, application: Application) {
   prove remainder.size <= application.blocks.count(block => not @terms.excluded.has(block))
   company = @terms.companies[application.company]
   granted = @granted_by_company.get(application.company) else 0
-  refusal =
-    verdict.refusal_for(@terms, remainder, company.already_held + granted, company.holding_limit)
-  prove follows_the_rules(@terms, @decisions, Decision { application, remainder, refusal })
-  if refusal is none {
-    record_grant(edit @grant_ranks, remainder, @decisions.size)
-    @granted_by_company[application.company] = granted + remainder.size
+  held = company.already_held + granted
+  decision = Decision {
+    application,
+    remainder: proof_only(remainder),
+    outcome: outcomes.outcome_for(@terms, application, remainder, held, company.holding_limit),
+  }
+
+  prove follows_the_rules(@terms, @decisions, decision)
+  if decision.outcome.refusal is none {
+    record_grant(edit @grant_ranks, decision.outcome.granted, @decisions.size)
+    @granted_by_company[application.company] = granted + decision.outcome.granted.size
   }
 
   spec earlier = @decisions
-  @decisions.push(Decision { application, remainder, refusal })
+  @decisions.push(decision)
   prove every rank in 0..earlier.size + 1 { identical(@decisions[..rank], earlier[..rank]) }
 }
 
@@ -201,7 +207,7 @@ pub proof fn does_no_harm(allocation: Allocation) {
 
   // A grant is one piece of a permitted size, which was applied for and has no excluded land.
   claim every grant in allocation.decisions {
-    if grant.refusal is none {
+    if grant.outcome.refusal is none {
       is_connected(grant.remainder)
         and allocation.terms.min_blocks <= grant.remainder.size <= allocation.terms.max_blocks
         and grant.application.blocks.has_all(grant.remainder)
@@ -227,7 +233,9 @@ pub proof fn does_no_harm(allocation: Allocation) {
   claim every rank, later in allocation.decisions {
     every earlier in allocation.decisions[..rank] {
       every block in earlier.application.blocks {
-        if later.grants(block) { earlier.remainder.has(block) and earlier.refusal is not none }
+        if later.grants(block) {
+          earlier.remainder.has(block) and earlier.outcome.refusal is not none
+        }
       }
     }
   }

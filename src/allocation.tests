@@ -9,7 +9,7 @@ fn decided(
 }
 
 fn Decision.is_grant_of(self, id: Str, picture: Str) -> Bool {
-  @application.id == id and @refusal is none and @remainder == drawn(picture)
+  @application.id == id and @outcome == Outcome { granted: drawn(picture) }
 }
 
 test "a release with no applications has no decisions" { expect decided([]).is_empty() }
@@ -23,7 +23,7 @@ test "a later applicant keeps what's neither taken nor excluded" {
 
 test "a remainder that's cut in two is freed for a later applicant" {
   decisions = decided([filed("A1", 0, "..#"), filed("B1", 1, "#####"), filed("C1", 2, "##")])
-  expect decisions[1].refusal is some(:split(_))
+  expect decisions[1].outcome.refusal is some(:split(_))
   expect decisions[2].is_grant_of("C1", "##")
 }
 
@@ -37,10 +37,10 @@ test "earlier holdings and grants count toward a limit, and refusals don't" {
     [filed("A1", 0, "##"), filed("A2", 1, "/###"), filed("A3", 2, "/##"), filed("B1", 3, "//####")],
     terms_with(company: Company { holding_limit: 5, already_held: 1 }),
   )
-  expect decisions.map(decision => decision.refusal is none) == [true, false, true, true]
+  expect decisions.map(decision => decision.outcome.refusal is none) == [true, false, true, true]
 }
 
 test "a company that's already over its limit gets nothing" {
   terms = terms_with(company: Company { holding_limit: 1, already_held: 1 << 56 })
-  expect decided([filed("A1", 0, "#")], terms)[0].refusal is some(:over_holding_limit(_))
+  expect decided([filed("A1", 0, "#")], terms)[0].outcome.refusal is some(:over_holding_limit(_))
 }

@@ -72,7 +72,11 @@ pub fn award(release: Release) -> Awards {
 
   decided = allocation.allocate(release)
   proof allocation.does_no_harm(decided)
-  proof selection_keeps_priority(decided.decisions, release, decision => decision.refusal is none)
+  proof selection_keeps_priority(
+    decided.decisions,
+    release,
+    decision => decision.outcome.refusal is none,
+  )
   told = notices.by_company(decided)
   prove every company, own in told {
     are_own(own, company, release)
@@ -94,7 +98,7 @@ fn grants_of(decided: Allocation) -> List<Grant> {
   }
 
   claim every decision in decided.decisions {
-    if decision.refusal is none {
+    if decision.outcome.refusal is none {
       any grant in result { is_grant_of(grant, decision) }
     }
   }
@@ -110,12 +114,12 @@ fn grants_of(decided: Allocation) -> List<Grant> {
 
     invariant grants.map(grant => grant.application) == granted_ids(decided.decisions[..rank])
 
-    if decision.refusal is not none { continue }
+    if decision.outcome.refusal is not none { continue }
     application = decision.application
     grants.push(Grant {
       application: application.id,
       company: application.company,
-      blocks: decision.remainder,
+      blocks: decision.outcome.granted,
     })
   }
 
@@ -123,7 +127,9 @@ fn grants_of(decided: Allocation) -> List<Grant> {
 }
 
 spec fn granted_ids(decisions: [Decision]) -> [Text] {
-  decisions.filter(decision => decision.refusal is none).map(decision => decision.application.id)
+  decisions
+    .filter(decision => decision.outcome.refusal is none)
+    .map(decision => decision.application.id)
 }
 
 // The ids are of the release's applications, in priority order, and none is repeated.
@@ -156,8 +162,8 @@ spec fn are_apart(grants: [Grant]) -> Bool {
 }
 
 spec fn is_grant_of(grant: Grant, decision: Decision) -> Bool {
-  decision.refusal is none
+  decision.outcome.refusal is none
     and grant.application == decision.application.id
     and grant.company == decision.application.company
-    and identical(grant.blocks, decision.remainder)
+    and identical(grant.blocks, decision.outcome.granted)
 }

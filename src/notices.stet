@@ -2,10 +2,21 @@
 import json { Json }
 import ./allocation { Allocation, Decision }
 import ./grid { Block }
+import ./outcomes { Outcome }
 import ./priority
 import ./verdict { Refusal }
 
-pub data Notice { application: Text, granted: Set<Block>, refusal: Refusal?, missed: List<Miss> }
+pub data Notice {
+  application: Text,
+  granted: Set<Block>,
+  refusal: Refusal?,
+  // Why a partial grant couldn't be whole. No other notice has any.
+  cuts: List<Refusal> = [],
+  missed: List<Miss>,
+}
+
+pub Notice is Json { omits_defaults = true }
+
 pub data Miss { block: Block, fate: Fate }
 pub data Holder { application: Text, company: Text }
 
@@ -13,8 +24,8 @@ pub type Fate =
   | excluded
   | lost_to_earlier_filing(Holder)
   | lost_in_ballot(Holder)
-  | freed_and_taken(Holder)  // The application was refused, and a later one got the block.
-  | freed_and_vacant         // The application was refused, and nobody got the block.
+  | freed_and_taken(Holder)  // The application was refused or cut, and a later one got the block.
+  | freed_and_vacant         // The application was refused or cut, and nobody got the block.
 
 pub Fate is Json { tag = :member("kind") }
 
@@ -22,7 +33,7 @@ pub Fate is Json { tag = :member("kind") }
 pub spec fn is_full_account(notice: Notice, allocation: Allocation, rank: Int) -> Bool {
   decision = allocation.decisions.get(rank) else return false
   notice.application == decision.application.id
-    and identical(notice.refusal, decision.refusal)
+    and identical(notice.refusal, decision.outcome.refusal)
     and (every block: Block { notice.granted.has(block) == decision.grants(block) })
     and (every block: Block {
       (any miss in notice.missed { miss.block == block })
@@ -53,9 +64,9 @@ spec fn is_true_fate(fate: Fate, allocation: Allocation, rank: Int, block: Block
       and any at, other in allocation.decisions {
         is_holder(holder, other, block) and at < rank and other.application.filed_at == filed_at
       }
-    :freed_and_taken(holder) => own.refusal is not none
+    :freed_and_taken(holder) => own.outcome.refusal is not none
       and any at, other in allocation.decisions { is_holder(holder, other, block) and at > rank }
-    :freed_and_vacant => own.refusal is not none
+    :freed_and_vacant => own.outcome.refusal is not none
       and not allocation.terms.excluded.has(block)
       and every other in allocation.decisions { not other.grants(block) }
   }
@@ -123,7 +134,7 @@ fn notice_of(allocation: Allocation, rank: Size) -> Notice {
   claim is_full_account(result, allocation, rank)
 
   decision = allocation.decisions[rank]
-  granted = if decision.refusal is none { decision.remainder } else { Set<Block>() }
+  Outcome { granted, refusal, cuts } = decision.outcome
   missed = decision.application.blocks.keys()
     .filter(block => not granted.has(block))
     .map(block => { Miss { block, fate: fate_of(allocation, rank, block) } })
@@ -131,11 +142,11 @@ fn notice_of(allocation: Allocation, rank: Size) -> Notice {
   prove grid.is_in_order_of(decision.remainder.keys(), decision.application.blocks)
   prove grid.is_in_order_of(granted.keys(), decision.application.blocks)
   prove grid.is_in_order_of(missed.map(miss => miss.block), decision.application.blocks)
-  proof if decision.refusal is some(:split(split)) {
+  proof if decision.outcome.refusal is some(:split(split)) {
     grid.order_carries_over(split.pieces, decision.remainder, decision.application.blocks)
   }
 
-  Notice { application: decision.application.id, granted, refusal: decision.refusal, missed }
+  Notice { application: decision.application.id, granted, refusal, cuts, missed }
 }
 
 fn fate_of(allocation: Allocation, rank: Size, block: Block) -> Fate {

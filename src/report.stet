@@ -28,8 +28,10 @@ fn add_notice(edit report: Text, notice: Notice) {
   }
 
   report.add("  {shown_id(notice.application)}: {result}\n")
-  if notice.refusal is some(:split(split)) {
-    for piece in split.pieces { report.add("    piece: {listed(piece)}\n") }
+  if notice.refusal is some(refusal) { add_pieces(edit report, refusal) }
+  for cut in notice.cuts {
+    report.add("    cut, because {reason(cut)}\n")
+    add_pieces(edit report, cut)
   }
 
   var blocks_by_fate = Map<Fate, Set<Block>>()
@@ -38,6 +40,11 @@ fn add_notice(edit report: Text, notice: Notice) {
   }
 
   for fate, blocks in blocks_by_fate { report.add("    {described(fate)}: {listed(blocks)}\n") }
+}
+
+fn add_pieces(edit report: Text, refusal: Refusal) {
+  :split(split) = refusal else return
+  for piece in split.pieces { report.add("    piece: {listed(piece)}\n") }
 }
 
 fn reason(refusal: Refusal) -> Text {

@@ -4,6 +4,7 @@ import ./grid { Block, is_connected }
 import ./release { Terms }
 
 // Why a remainder can't be kept. If several reasons apply, the first in this list is recorded.
+// A partial grant's cuts have the same form.
 pub type Refusal =
   | nothing_left
   | split(Split)

@@ -8,7 +8,7 @@ proof fn refused_means_over_asked(allocation: Allocation, release: Release, rank
   require identical(allocation.terms, release.terms),
     is_permutation(considered, release.applications)
   require 0 <= rank < allocation.decisions.size
-  require allocation.decisions[rank].refusal is some(:over_holding_limit(_))
+  require allocation.decisions[rank].outcome.refusal is some(:over_holding_limit(_))
 
   spec own = allocation.decisions[rank].application
   claim faults.share_a_limit(own, own, release)
@@ -67,7 +67,7 @@ proof fn limits_are_drawn_for(allocation: Allocation, release: Release) {
   claim limits_follow_ballots(allocation)
 
   prove every rank, later in allocation.decisions {
-    if later.refusal is some(:over_holding_limit(_)) {
+    if later.outcome.refusal is some(:over_holding_limit(_)) {
       faults.share_a_limit(later.application, later.application, release)
     }
   } by {

@@ -1,0 +1,148 @@
+// The owner's cases for partial grants, from a release's JSON to its awards.
+import json
+import ./awards { Awards }
+import ./grid { shown_block }
+import ./release { Application, Company, Release, Terms }
+import ./report
+import ./samples { drawn, filed, written }
+import ./verdict { OverHoldingLimit, Refusal, Split, TooLarge }
+
+// Acme's E1, which accepts part.
+fn e1(blocks: Set<grid.Block>, targets: Str = "") -> Application {
+  Application {
+    ..filed("E1", 0, ""),
+    company: "Acme",
+    blocks,
+    accept_part: true,
+    targets: written(targets),
+  }
+}
+
+fn awarded(
+  applications: [Application],
+  min_blocks: Size = 2,
+  max_blocks: Size = 6,
+  excluded: Str = "",
+  acme: Company = Company { holding_limit: 50 },
+  ballots: List<List<Text>> = [],
+) -> Awards {
+  companies: Map<Text, Company> =
+    Map.of_pairs([("Acme", acme), ("Boreal", Company { holding_limit: 50 })])
+  terms = Terms { min_blocks, max_blocks, excluded: written(excluded), companies }
+  file = json.encode(Release { terms, applications: copy applications, ballots })
+  awards.award(json.decode_strict<Release>(file))
+}
+
+fn expect_grant(result: Awards, id: Str, blocks: Str, cuts: [Refusal]) {
+  grant = result.grants.first_where(each => each.application == id) else panic("there's no grant")
+  expect grant.blocks.map(shown_block).join(" ") == blocks
+
+  told = result.notices[grant.company].filter(notice => notice.application == id)
+  expect told.map(notice => (notice.granted.keys(), notice.refusal is none, notice.cuts))
+    == [(grant.blocks.keys(), true, copy cuts)]
+}
+
+fn expect_refusal(result: Awards, refusal: Refusal) {
+  notice = result.notices["Acme"][0]
+  expect result.grants.is_empty() and notice.granted.is_empty()
+  expect notice.refusal == refusal
+  expect not json.encode(result).contains("cuts")
+}
+
+fn split(pieces: [Str]) -> Refusal { :split(Split { pieces: pieces.map(written) }) }
+
+fn too_large(blocks_left: Size, max_blocks: Size) -> Refusal {
+  :too_large(TooLarge { blocks_left, max_blocks })
+}
+
+fn over_limit(blocks_left: Size, held: Size, holding_limit: Size) -> Refusal {
+  :over_holding_limit(OverHoldingLimit { blocks_left, held, holding_limit })
+}
+
+fn split_and_too_large(already_held: Size) -> Awards {
+  awarded([e1(drawn("#.####"))], max_blocks: 3, acme: Company { holding_limit: 50, already_held })
+}
+
+test "a piece that's chosen and then trimmed has both cuts, in the report and the JSON" {
+  result = split_and_too_large(each(0, 47))
+  expect report.text_of(result) == """
+    Grants
+      E1 to Acme: (2,0) (3,0) (4,0)
+
+    Notice to Acme
+      E1: granted 3 blocks
+        cut, because what was left is in 2 pieces
+        piece: (0,0)
+        piece: (2,0) (3,0) (4,0) (5,0)
+        cut, because it had 4 blocks left, and the maximum is 3
+        freed, and still vacant: (0,0) (5,0)
+
+    """
+  expect json.encode(result).contains(
+    `"cuts":[{"reason":"split","pieces":[[[0,0]],[[2,0],[3,0],[4,0],[5,0]]]},{"reason":"too_large","blocks_left":4,"max_blocks":3}]`
+  )
+  expect not json.encode(result).contains("refusal")
+}
+
+test "less room means a smaller grant, and then a refusal" {
+  pieces = split(["(0,0)", "(2,0) (3,0) (4,0) (5,0)"])
+  expect_grant(split_and_too_large(48), "E1", "(2,0) (3,0)", [pieces, over_limit(4, 48, 50)])
+  expect report.text_of(split_and_too_large(48))
+    .contains("\n    cut, because 4 blocks on top of 48 held would pass the limit of 50\n")
+  expect_refusal(split_and_too_large(49), over_limit(4, 49, 50))
+}
+
+test "a target chooses the piece, and the other is freed for a later applicant" {
+  e2 = Application { ..filed("E2", 1, "....##"), company: "Boreal" }
+  cuts = [split(["(0,0) (1,0)", "(3,0) (4,0) (5,0)"])]
+
+  largest = awarded([e1(drawn("######")), e2], excluded: "(2,0)")
+  expect_grant(largest, "E1", "(3,0) (4,0) (5,0)", cuts)
+  expect largest.notices["Boreal"][0].refusal == :nothing_left
+
+  aimed = awarded([e1(drawn("######"), "(1,0)"), e2], excluded: "(2,0)")
+  expect_grant(aimed, "E1", "(0,0) (1,0)", cuts)
+  expect_grant(aimed, "E2", "(4,0) (5,0)", [])
+  expect report.text_of(aimed).lines()[9..12] == [
+    "    excluded land: (2,0)",
+    "    freed, and still vacant: (3,0)",
+    "    freed, and then taken by Boreal's E2: (4,0) (5,0)",
+  ]
+}
+
+test "targets that are excluded, or in too small a piece, are passed over" {
+  blocks = written("(6,0) (5,0) (4,0) (3,0) (2,0) (1,0) (0,0)")
+  excluded = "(1,0) (4,0)"
+  pieces = split(["(6,0) (5,0)", "(3,0) (2,0)", "(0,0)"])
+  several = e1(blocks, "(4,0) (0,0) (2,0) (6,0)")
+  expect_grant(awarded([several], excluded: excluded), "E1", "(3,0) (2,0)", [pieces])
+  expect_grant(awarded([e1(blocks, "(0,0)")], excluded: excluded), "E1", "(6,0) (5,0)", [pieces])
+  expect_refusal(awarded([several], min_blocks: 3, excluded: excluded), pieces)
+}
+
+test "a square is trimmed around its target, or else its first block" {
+  square = drawn("###/###/###")
+  cuts = [too_large(9, 4)]
+  expect_grant(awarded([e1(square, "(1,1)")], max_blocks: 4), "E1", "(1,0) (0,1) (1,1) (2,1)", cuts)
+  expect_grant(awarded([e1(square)], max_blocks: 4), "E1", "(0,0) (1,0) (2,0) (0,1)", cuts)
+}
+
+test "a horseshoe is trimmed along its length" {
+  result =
+    awarded([e1(written("(2,0) (0,0) (2,1) (0,1) (2,2) (1,2) (0,2)"), "(0,0)")], max_blocks: 4)
+  expect_grant(result, "E1", "(0,0) (0,1) (1,2) (0,2)", [too_large(7, 4)])
+}
+
+test "a ballot still decides which of a company's filings uses up its room" {
+  tied = [e1(drawn("#######")), Application { ..e1(drawn("/////####")), id: "E2" }]
+  acme = Company { holding_limit: 8 }
+  expect awarded(tied, acme: acme) fails release.Problem.limit_needs_ballot("E1", "E2")
+
+  e1_first = awarded(tied, acme: acme, ballots: [["E1", "E2"]])
+  expect_grant(e1_first, "E1", "(0,0) (1,0) (2,0) (3,0) (4,0) (5,0)", [too_large(7, 6)])
+  expect_grant(e1_first, "E2", "(0,5) (1,5)", [over_limit(4, 6, 8)])
+
+  e2_first = awarded(tied, acme: acme, ballots: [["E2", "E1"]])
+  expect_grant(e2_first, "E2", "(0,5) (1,5) (2,5) (3,5)", [])
+  expect_grant(e2_first, "E1", "(0,0) (1,0) (2,0) (3,0)", [over_limit(7, 4, 8)])
+}
