@@ -2,6 +2,7 @@
 import random
 import time { Timestamp }
 import ./notices { Fate, Holder, Miss }
+import ./outcomes { Outcome }
 import ./release { Application, Company, Terms }
 import ./report
 import ./samples { filed, terms_with }
@@ -22,6 +23,8 @@ data Filing {
   corners: (Spot, Spot),
   flipped: [Spot?; 2],
   shuffle_seed: u8?,
+  accept_part: Bool,
+  targets: [Spot?; 3],
 }
 
 data World {
@@ -50,6 +53,11 @@ fn Filing.blocks(self) -> Set<Block> {
   Set.of(shuffled)
 }
 
+fn Filing.sound_targets(self) -> Set<Block> {
+  wanted = @targets.filter_map(spot => block_at(try spot))
+  Set.of(wanted.filter(block => @accept_part and @blocks().has(block)))
+}
+
 fn World.terms(self) -> Terms {
   var companies = Map<Text, Company>()
   for at, (holding_limit, already_held) in @limits_and_holdings {
@@ -72,6 +80,8 @@ fn World.queue(self) -> List<Application> {
       company: filing.by.name,
       filed_at,
       blocks: filing.blocks(),
+      accept_part: filing.accept_part,
+      targets: filing.sound_targets(),
     }
 
     queue.push((filing.day, filing.lot, application))
@@ -91,15 +101,17 @@ fn World.release(self, is_drawn: fn(Application) -> Bool) -> Release {
   Release { terms: @terms(), applications: queue.sorted_by(each => each.id), ballots }
 }
 
+fn are_beside(a: Block, b: Block) -> Bool {
+  (a.column - b.column).abs() + (a.row - b.row).abs() == 1
+}
+
 // Each block takes the lowest label of those beside it, until the labels have settled.
 fn model_pieces(blocks: [Block]) -> List<Set<Block>> {
   var labels = List.filled_by(blocks.size, at => at)
   for _ in blocks {
     for i, a in blocks {
       for j, b in blocks {
-        if (a.column - b.column).abs() + (a.row - b.row).abs() == 1 {
-          labels[i] = min(labels[i], labels[j])
-        }
+        if are_beside(a, b) { labels[i] = min(labels[i], labels[j]) }
       }
     }
   }
@@ -109,11 +121,9 @@ fn model_pieces(blocks: [Block]) -> List<Set<Block>> {
   pieces.values()
 }
 
-fn model_refusal(terms: Terms, company: Text, left: [Block], grants: [Grant]) -> Refusal? {
+fn model_refusal(terms: Terms, company: Text, left: [Block], held: Size) -> Refusal? {
   Terms { min_blocks, max_blocks, companies, .. } = terms
-  Company { holding_limit, already_held } = companies[company]
-  held =
-    already_held + grants.filter(grant => grant.company == company).sum(grant => grant.blocks.size)
+  holding_limit = companies[company].holding_limit
   pieces = model_pieces(left)
   blocks_left = left.size
   if pieces.is_empty() { return :nothing_left }
@@ -122,6 +132,56 @@ fn model_refusal(terms: Terms, company: Text, left: [Block], grants: [Grant]) ->
   if blocks_left > max_blocks { return :too_large(TooLarge { blocks_left, max_blocks }) }
   if held + blocks_left <= holding_limit { return none }
   :over_holding_limit(OverHoldingLimit { blocks_left, held, holding_limit })
+}
+
+// Each block is a step further than the nearest beside it, until the distances have settled.
+fn model_trim(piece: [Block], start: Block, allowance: Size) -> List<Block> {
+  var steps = Map.of(piece, block => (block, if block == start { 0 } else { piece.size }))
+  for _ in piece {
+    for a in piece {
+      for b in piece {
+        if are_beside(a, b) { steps[a] = min(steps[a], steps[b] + 1) }
+      }
+    }
+  }
+
+  by_distance = piece.sorted_by(block => steps[block])
+  piece.filter(block => by_distance[..allowance].has(block))
+}
+
+fn model_outcome(terms: Terms, application: Application, left: [Block], held: Size) -> Outcome {
+  refusal = model_refusal(terms, application.company, left, held)
+  if refusal is none { return Outcome { granted: Set.of(left) } }
+
+  pieces = model_pieces(left)
+  large_enough = pieces.filter(piece => piece.size >= terms.min_blocks)
+  if not application.accept_part or large_enough.is_empty() { return Outcome { refusal } }
+
+  var chosen = large_enough.sorted_by(piece => -piece.size)[0].keys(), start = chosen[0]
+  for target in application.targets.keys().reversed() {
+    chosen = (large_enough.first_where(piece => piece.has(target)) else continue).keys()
+    start = target
+  }
+
+  blocks_left = chosen.size
+  holding_limit = terms.companies[application.company].holding_limit
+  var allowance: Int = terms.max_blocks
+  var reason = Refusal.too_large(TooLarge { blocks_left, max_blocks: terms.max_blocks })
+  if held + allowance > holding_limit {
+    allowance = holding_limit - held
+    reason = :over_holding_limit(OverHoldingLimit { blocks_left, held, holding_limit })
+  }
+
+  if allowance < terms.min_blocks { return Outcome { refusal: reason } }
+
+  var cuts = List<Refusal>()
+  if pieces.size > 1 { cuts.push(:split(Split { pieces })) }
+  if blocks_left > allowance {
+    chosen = model_trim(chosen, start, allowance)
+    cuts.push(reason)
+  }
+
+  Outcome { granted: Set.of(chosen), cuts }
 }
 
 fn model_fate(
@@ -144,29 +204,31 @@ fn model_fate(
 }
 
 fn model(terms: Terms, queue: [Application]) -> Awards {
-  var grants = List<Grant>(), refusals = List<Refusal?>()
+  var grants = List<Grant>(), results = List<Outcome>()
   for each in queue {
     left = each.blocks.keys().filter(block => {
       not terms.excluded.has(block) and not grants.any(grant => grant.blocks.has(block))
     })
 
-    refusal = model_refusal(terms, each.company, left, grants)
-    if refusal is none {
-      grants.push(Grant { application: each.id, company: each.company, blocks: Set.of(left) })
+    held = terms.companies[each.company].already_held
+      + grants.filter(grant => grant.company == each.company).sum(grant => grant.blocks.size)
+    outcome = model_outcome(terms, each, left, held)
+    if outcome.refusal is none {
+      grants.push(Grant { application: each.id, company: each.company, blocks: outcome.granted })
     }
 
-    refusals.push(refusal)
+    results.push(outcome)
   }
 
   var told = Map<Text, List<Notice>>()
   for turn, each in queue {
-    granted = grants.first_where(grant => grant.application == each.id)?.blocks else Set<Block>()
+    Outcome { granted, refusal, cuts } = results[turn]
     missed = each.blocks.keys().filter(block => not granted.has(block)).map(block => {
       Miss { block, fate: model_fate(terms, queue, grants, turn, block) }
     })
 
     told.get_or_insert(each.company, [])
-      .push(Notice { application: each.id, granted, refusal: refusals[turn], missed })
+      .push(Notice { application: each.id, granted, refusal, cuts, missed })
   }
 
   Awards { grants, notices: told }
@@ -185,6 +247,28 @@ test "matches the model, however the applications are listed" (world: World) {
 
   release.applications.reverse()
   expect_same(award(release), expected)
+}
+
+// The 4 by 3 map has little room for winding pieces, or for several that are large enough.
+test "matches the model on ragged ground, where everyone accepts part" (seed: u32) {
+  var rng = random.new(seed), queue = List<Application>()
+  for day, id in ["A1", "B1", "A2", "B2"] {
+    var blocks = samples.drawn("######/".repeat(6)).keys().filter(_ => rng.below(3) > 0)
+    rng.shuffle(edit blocks)
+    targets = Set.of(blocks.first_items(rng.below(4)))
+    rng.shuffle(edit blocks)
+    queue.push(Application {
+      ..filed(id, day, ""),
+      blocks: Set.of(blocks),
+      accept_part: true,
+      targets,
+    })
+  }
+
+  min_blocks = 1 + rng.below(3)
+  company = Company { holding_limit: rng.below(20), already_held: rng.below(3) }
+  terms = terms_with(min_blocks, min_blocks + rng.below(10), company: company)
+  expect_same(award(Release { terms, applications: queue }), model(terms, queue))
 }
 
 fn by_id(take awards: Awards) -> Awards {
@@ -220,12 +304,13 @@ test "no draw is skipped among any three small filings" {
     }
   }
 
+  accept_part = each(false, true)
   for holding_limit in 2..=4 {
     terms = terms_with(company: Company { holding_limit, already_held: 1 })
     for pick in 0..choices.size.pow(3) {
       applications = List.filled_by(3, at => {
         (company, time, picture) = choices[pick / choices.size.pow(at) % choices.size]
-        filed("{company}{at}", time, picture)
+        Application { ..filed("{company}{at}", time, picture), accept_part }
       })
 
       // This breaks a company's ties the opposite way from their ids.
@@ -302,7 +387,7 @@ test "the report has every grant, piece and miss once, under the right headings"
         facts.push("{headings} / {plain_fate(miss.fate)} / {shown(miss.block)}")
       }
 
-      if notice.refusal is some(:split(split)) {
+      if (notice.refusal else notice.cuts.first()) is some(:split(split)) {
         for piece in split.pieces {
           facts.append(piece.map(block => "{headings} / piece / {shown(block)}"))
         }

@@ -3,10 +3,13 @@
 set -eu
 
 # Runs the awk statements, which call apply(), and reports on the release that they make.
+# The smallest and the largest grant may follow them.
 # Application n is filed by company n % 1000, and one ballot draws them all in reverse.
+# Applications accept part once `part` is set. If `aim` is too, their targets are all of their
+# blocks, last first.
 report_on() {
-  awk '
-    function apply(left, width, height, only_even, gap,    x, y, comma) {
+  awk -v min="${2:-6}" -v max="${3:-1000000}" '
+    function apply(left, width, height, only_even, gap,    x, y, comma, count) {
       printf "%s{\"id\":\"E%d\",\"company\":\"C%d\",", (n ? "," : ""), n, n % 1000
       printf "\"filed_at\":\"2027-01-04T09:00:00Z\",\"blocks\":["
       for (y = 0; y < height; y++) for (x = left; x < left + width; x++) {
@@ -14,12 +17,20 @@ report_on() {
         if (gap && x == gap) continue
         printf "%s[%d,%d]", comma, x, y
         comma = ","
+        if (aim) listed[count++] = "[" x "," y "]"
       }
-      print "]}"
+      printf "]"
+      if (part) printf ",\"accept_part\":true"
+      if (aim) {
+        printf ",\"targets\":["
+        while (count--) printf "%s%s", listed[count], (count ? "," : "")
+        printf "]"
+      }
+      print "}"
       n++
     }
     BEGIN {
-      printf "{\"terms\":{\"min_blocks\":6,\"max_blocks\":1000000,\"companies\":{"
+      printf "{\"terms\":{\"min_blocks\":%d,\"max_blocks\":%d,\"companies\":{", min, max
       for (c = 0; c < 1000; c++) printf "%s\"C%d\":{\"holding_limit\":1000000}", (c ? "," : ""), c
       printf "}},\"applications\":["
       '"$1"'
@@ -58,3 +69,23 @@ grep -F 'piece: ' out | cmp - expected
 report_on 'for (i = 0; i < 100000; i++) apply(i, 2, 5)'
 expect_lines 50000 'granted 10 blocks'
 expect_lines 50000 'refused, because it had 5 blocks left'
+
+# The whole map, trimmed by the block that's furthest from its last.
+report_on 'part = aim = 1; apply(0, 1000, 1000)' 6 999999
+expect_lines 1 'granted 999999 blocks'
+expect_lines 1 'freed, and still vacant: (0,0)'
+
+# A single row, in which each block is a step further than the one before.
+report_on 'part = 1; apply(0, 1000000, 1)' 6 999999
+expect_lines 1 'granted 999999 blocks'
+expect_lines 1 'freed, and still vacant: (999999,0)'
+
+# A million pieces to choose from, by a million targets.
+report_on 'part = aim = 1; apply(0, 2000, 1000, 1)' 1
+expect_lines 1 'E0 to C0: (1999,999)'
+expect_lines 1000000 'piece: '
+
+# Many small applications, each of which is split and then trimmed.
+report_on 'part = 1; for (i = 0; i < 100000; i++) apply(i * 11, 11, 1, 0, i * 11 + 2)' 2 6
+expect_lines 100000 'granted 6 blocks'
+expect_lines 200000 'cut, because'
