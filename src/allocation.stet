@@ -43,9 +43,7 @@ pub type Allocation {
     rank < @decisions.size and @decisions[rank].grants(block)
   }
   claim every rank, decision in @decisions {
-    every block in decision.remainder {
-      if decision.outcome.refusal is none { @grant_ranks.get(block) == rank }
-    }
+    every block in decision.outcome.granted { @grant_ranks.get(block) == rank }
   }
   claim every name: Text {
     (@granted_by_company.get(name) else 0) == granted_to(name, @decisions)
@@ -67,7 +65,7 @@ spec fn may_precede(a: Application, b: Application, terms: Terms, ballots: [List
 spec fn limits_follow_ballots(allocation: Allocation) -> Bool {
   every rank, later in allocation.decisions {
     every earlier in allocation.decisions[..rank] {
-      if later.outcome.refusal is some(:over_holding_limit(_))
+      if later.outcome.is_held_to_limit()
           and earlier.application.company == later.application.company
           and earlier.application.filed_at == later.application.filed_at {
         priority.was_drawn_before(earlier.application.id, later.application.id, allocation.ballots)
@@ -78,23 +76,27 @@ spec fn limits_follow_ballots(allocation: Allocation) -> Bool {
 
 spec fn granted_to(company: Str, decisions: [Decision]) -> Int {
   decisions.sum(decision => {
-    if decision.outcome.refusal is none and decision.application.company == company {
-      decision.remainder.size
-    } else {
-      0
-    }
+    if decision.application.company == company { decision.outcome.granted.size } else { 0 }
   })
 }
 
 spec fn follows_the_rules(terms: Terms, earlier: [Decision], decision: Decision) -> Bool {
-  name = decision.application.company
-  company = terms.companies.get(name) else return false
-  held = company.already_held + granted_to(name, earlier)
+  Decision { application, outcome, .. } = decision
+  remainder = decision.remainder
+  company = terms.companies.get(application.company) else return false
+  held = company.already_held + granted_to(application.company, earlier)
   has_the_open_ground(terms, earlier, decision)
-    and grid.is_in_order_of(decision.remainder.keys(), decision.application.blocks)
-    and verdict.is_right(
-      decision.outcome.refusal, terms, decision.remainder, held, company.holding_limit,
-    )
+    and outcomes.is_right(outcome, terms, application, remainder, held, company.holding_limit)
+    and outcomes.is_lawful(outcome, terms, remainder, held, company.holding_limit)
+    and grid.is_in_order_of(remainder.keys(), application.blocks)
+    and outcomes.is_in_order_of(outcome, application.blocks)
+    and (if outcome.is_held_to_limit() { held + remainder.size > company.holding_limit })
+    and if application.accept_part {
+      outcome.refusal is none
+        or not outcomes.has_a_lawful_part(remainder, terms, held, company.holding_limit)
+    } else {
+      outcome.cuts.size == 0
+    }
 }
 
 spec fn has_the_open_ground(terms: Terms, earlier: [Decision], decision: Decision) -> Bool {
@@ -118,7 +120,8 @@ pub fn allocate(release: Release) -> Allocation {
       and priority.is_in_priority_order(considered, release.ballots)
   }
 
-  // An application is refused for a limit behind its company's simultaneous one only by a ballot.
+  // Only a ballot puts an application that's refused or cut for a holding limit behind its
+  // company's simultaneous one.
   claim if succeeds { limits_follow_ballots(result) }
 
   ordered = priority.in_priority_order(release)
@@ -168,6 +171,7 @@ fn Allocation.decide(edit self, application: Application) {
     outcome: outcomes.outcome_for(@terms, application, remainder, held, company.holding_limit),
   }
 
+  proof outcomes.order_carries_over(decision.outcome, decision.remainder, application.blocks)
   prove follows_the_rules(@terms, @decisions, decision)
   if decision.outcome.refusal is none {
     record_grant(edit @grant_ranks, decision.outcome.granted, @decisions.size)
@@ -206,12 +210,15 @@ pub proof fn does_no_harm(allocation: Allocation) {
   }
 
   // A grant is one piece of a permitted size, which was applied for and has no excluded land.
-  claim every grant in allocation.decisions {
-    if grant.outcome.refusal is none {
-      is_connected(grant.remainder)
-        and allocation.terms.min_blocks <= grant.remainder.size <= allocation.terms.max_blocks
-        and grant.application.blocks.has_all(grant.remainder)
-        and not allocation.terms.excluded.has_any(grant.remainder)
+  claim every decision in allocation.decisions {
+    granted = decision.outcome.granted
+    if decision.outcome.refusal is none {
+      is_connected(granted)
+        and allocation.terms.min_blocks <= granted.size <= allocation.terms.max_blocks
+        and decision.application.blocks.has_all(granted)
+        and not allocation.terms.excluded.has_any(granted)
+    } else {
+      granted.size == 0
     }
   }
 
@@ -229,12 +236,13 @@ pub proof fn does_no_harm(allocation: Allocation) {
     }
   }
 
-  // A block passes over an earlier applicant only if it was offered to them, and they were refused.
+  // A block passes over an earlier applicant only if it was offered to them, and they have a reason
+  // for giving it up.
   claim every rank, later in allocation.decisions {
     every earlier in allocation.decisions[..rank] {
       every block in earlier.application.blocks {
         if later.grants(block) {
-          earlier.remainder.has(block) and earlier.outcome.refusal is not none
+          earlier.remainder.has(block) and earlier.outcome.reasons().size > 0
         }
       }
     }

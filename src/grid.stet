@@ -19,7 +19,7 @@ pub spec fn touches(a: Block, b: Block) -> Bool {
 }
 
 // No block of the ground that's in `side` touches one that isn't.
-spec fn is_clean_cut(ground: Set<Block>, side: Set<Block>) -> Bool {
+pub spec fn is_clean_cut(ground: Set<Block>, side: Set<Block>) -> Bool {
   every a in ground {
     every b in ground {
       if touches(a, b) { side.has(a) == side.has(b) }
@@ -39,7 +39,7 @@ pub spec fn is_connected(ground: Set<Block>) -> Bool {
 }
 
 // The list has both blocks, and has `a` first.
-spec fn comes_before(list: Set<Block>, a: Block, b: Block) -> Bool {
+pub spec fn comes_before(list: Set<Block>, a: Block, b: Block) -> Bool {
   list.position(a) is some(first) and list.position(b) is some(second) and first < second
 }
 
@@ -52,7 +52,7 @@ pub spec fn is_in_order_of(blocks: [Block], list: Set<Block>) -> Bool {
 }
 
 // The piece is a connected part of the ground, and touches none of the rest.
-spec fn is_piece_of(piece: Set<Block>, ground: Set<Block>) -> Bool {
+pub spec fn is_piece_of(piece: Set<Block>, ground: Set<Block>) -> Bool {
   not piece.is_empty()
     and ground.has_all(piece)
     and is_connected(piece)
@@ -86,6 +86,11 @@ pub spec fn are_in_order_of(parts: [Set<Block>], ground: Set<Block>) -> Bool {
 pub proof fn order_carries_over(parts: [Set<Block>], ground: Set<Block>, list: Set<Block>) {
   require are_in_order_of(parts, ground), is_in_order_of(ground.keys(), list)
   claim are_in_order_of(parts, list)
+}
+
+pub proof fn order_is_kept(blocks: Set<Block>, ground: Set<Block>, list: Set<Block>) {
+  require is_in_order_of(blocks.keys(), ground), is_in_order_of(ground.keys(), list)
+  claim is_in_order_of(blocks.keys(), list)
 }
 
 spec fn has_all_around(ground: Set<Block>, piece: Set<Block>, block: Block) -> Bool {
@@ -145,6 +150,7 @@ fn piece_around(ground: Set<Block>, start: Block) -> Set<Block> {
 pub fn reordered(piece: Set<Block>, ground: Set<Block>) -> Set<Block> {
   proved require ground.has_all(piece)
   claim every block: Block { result.has(block) == piece.has(block) }
+  claim result.size == piece.size
   claim is_in_order_of(result.keys(), ground)
 
   var positions = piece.map(block => ground.position(block) else panic("the ground has the piece"))

@@ -34,6 +34,7 @@ pub spec fn is_full_account(notice: Notice, allocation: Allocation, rank: Int) -
   decision = allocation.decisions.get(rank) else return false
   notice.application == decision.application.id
     and identical(notice.refusal, decision.outcome.refusal)
+    and identical(notice.cuts, decision.outcome.cuts)
     and (every block: Block { notice.granted.has(block) == decision.grants(block) })
     and (every block: Block {
       (any miss in notice.missed { miss.block == block })
@@ -47,6 +48,9 @@ pub spec fn is_full_account(notice: Notice, allocation: Allocation, rank: Int) -
 spec fn is_in_filed_order(notice: Notice, filed: Set<Block>) -> Bool {
   grid.is_in_order_of(notice.granted.keys(), filed)
     and grid.is_in_order_of(notice.missed.map(miss => miss.block), filed)
+    and (every cut in notice.cuts {
+      if cut is :split(split) { grid.are_in_order_of(split.pieces, filed) }
+    })
     and if notice.refusal is some(:split(split)) { grid.are_in_order_of(split.pieces, filed) }
 }
 
@@ -64,9 +68,9 @@ spec fn is_true_fate(fate: Fate, allocation: Allocation, rank: Int, block: Block
       and any at, other in allocation.decisions {
         is_holder(holder, other, block) and at < rank and other.application.filed_at == filed_at
       }
-    :freed_and_taken(holder) => own.outcome.refusal is not none
+    :freed_and_taken(holder) => own.outcome.reasons().size > 0
       and any at, other in allocation.decisions { is_holder(holder, other, block) and at > rank }
-    :freed_and_vacant => own.outcome.refusal is not none
+    :freed_and_vacant => own.outcome.reasons().size > 0
       and not allocation.terms.excluded.has(block)
       and every other in allocation.decisions { not other.grants(block) }
   }
@@ -140,11 +144,7 @@ fn notice_of(allocation: Allocation, rank: Size) -> Notice {
     .map(block => { Miss { block, fate: fate_of(allocation, rank, block) } })
 
   prove grid.is_in_order_of(decision.remainder.keys(), decision.application.blocks)
-  prove grid.is_in_order_of(granted.keys(), decision.application.blocks)
   prove grid.is_in_order_of(missed.map(miss => miss.block), decision.application.blocks)
-  proof if decision.outcome.refusal is some(:split(split)) {
-    grid.order_carries_over(split.pieces, decision.remainder, decision.application.blocks)
-  }
 
   Notice { application: decision.application.id, granted, refusal, cuts, missed }
 }

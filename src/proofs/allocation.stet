@@ -8,7 +8,7 @@ proof fn refused_means_over_asked(allocation: Allocation, release: Release, rank
   require identical(allocation.terms, release.terms),
     is_permutation(considered, release.applications)
   require 0 <= rank < allocation.decisions.size
-  require allocation.decisions[rank].outcome.refusal is some(:over_holding_limit(_))
+  require allocation.decisions[rank].outcome.is_held_to_limit()
 
   spec own = allocation.decisions[rank].application
   claim faults.share_a_limit(own, own, release)
@@ -27,7 +27,7 @@ proof fn refused_means_over_asked(allocation: Allocation, release: Release, rank
 
 proof fn granted_at_most_asked(name: Str, decisions: [Decision], terms: Terms) {
   require every decision in decisions {
-    decision.remainder.size
+    decision.outcome.granted.size
       <= decision.application.blocks.count(block => not terms.excluded.has(block))
   }
 
@@ -67,7 +67,7 @@ proof fn limits_are_drawn_for(allocation: Allocation, release: Release) {
   claim limits_follow_ballots(allocation)
 
   prove every rank, later in allocation.decisions {
-    if later.outcome.refusal is some(:over_holding_limit(_)) {
+    if later.outcome.is_held_to_limit() {
       faults.share_a_limit(later.application, later.application, release)
     }
   } by {
