@@ -44,7 +44,6 @@ pub proof fn order_carries_over(outcome: Outcome, remainder: Set<Block>, list: S
   require is_in_order_of(outcome, remainder), grid.is_in_order_of(remainder.keys(), list)
   claim is_in_order_of(outcome, list)
 
-  grid.order_is_kept(outcome.granted, remainder, list)
   prove every reason in outcome.reasons() {
     if reason is :split(split) { grid.are_in_order_of(split.pieces, list) }
   } by {

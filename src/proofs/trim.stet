@@ -35,8 +35,6 @@ proof fn next_ring_is_further(
       if touches(a, b) { kept.has(b) or next.has(b) }
     }
   }
-
-  prove every block in piece { kept.has(block) == is_within(steps, block, start, piece) }
 }
 
 // A smaller part of a connected piece touches some of the rest.
@@ -49,8 +47,6 @@ proof fn has_a_way_out(piece: Set<Block>, kept: Set<Block>, start: Block) {
   if piece.keys().all(block => kept.has(block)) {
     pigeonhole(piece.keys(), block => block, kept.keys())
   }
-
-  prove not grid.is_clean_cut(piece, kept)
 }
 
 // Ground stays connected when it gains only blocks that touch it.
@@ -61,10 +57,6 @@ proof fn stays_connected(inner: Set<Block>, outer: Set<Block>) {
   }
 
   claim is_connected(outer)
-
-  prove every side: Set<Block> {
-    if grid.is_clean_cut(outer, side) { grid.is_clean_cut(inner, side) }
-  }
 }
 
 proof fn sizes_add_up(inner: Set<Block>, added: [Block], outer: Set<Block>) {
@@ -86,6 +78,4 @@ proof fn order_is_ignored(
   require stops_at(steps, kept, start, piece),
     every block: Block { same.has(block) == kept.has(block) }
   claim are_nearest(same, start, piece)
-
-  prove stops_at(steps, same, start, piece)
 }
