@@ -7,7 +7,8 @@ Applications are taken in order of filing time, and recorded ballots settle ties
 *remainder* is what it asked for, less excluded land and blocks that are already granted. The
 remainder is granted whole if it's one connected piece, is within the size limits, and keeps the
 company within its holding limit. Otherwise it's refused with a reason, and freed for later
-applicants. NOTES.md has the rules in full.
+applicants. An applicant may elect to take part instead. It then gets one piece, chosen by its targets
+and trimmed to the limits, and only the rest is freed. NOTES.md has the rules in full.
 
 ## The command
 
@@ -27,13 +28,26 @@ company, such as:
         taken by Acme's E1, which won the ballot: (2,1)
         excluded land: (4,1)
 
+A partial grant's notice gives its *cuts*, which are the reasons why it couldn't be whole. In the JSON
+they're a list, `cuts`, in the same form as a `refusal`. Other notices don't have that field.
+
+      E1: granted 3 blocks
+        cut, because what was left is in 2 pieces
+        piece: (0,0)
+        piece: (2,0) (3,0) (4,0) (5,0)
+        cut, because it had 4 blocks left, and the maximum is 3
+        freed, and still vacant: (0,0)
+        excluded land: (1,0)
+        freed, and then taken by Boreal's E2: (2,0)
+
 It exits with 0 once the release is decided, 1 if the records are faulty, 2 for a wrong option or
 input that can't be read, and 3 if output was lost. If the reader of a pipe goes away, it ends
-quietly with 141. A million blocks take a second or two and up to 400 MB, or 900 MB if each is an
+quietly with 141. A million blocks take a second or two and up to 400 MB, or 1.1 GB if each is an
 application of its own. Very long names take more.
 
 ### The input
-[examples/copper-ridge.json](examples/copper-ridge.json) uses every field. A block is
+[examples/copper-ridge.json](examples/copper-ridge.json) has a ballot, and
+[examples/river-bend.json](examples/river-bend.json) has a partial grant. A block is
 `[column, row]`, in whole numbers that may be negative.
 
 | Field | What it holds |
@@ -42,6 +56,8 @@ application of its own. Very long names take more.
 | `terms.excluded` | Blocks that nobody may have. Optional |
 | `terms.companies` | For each applicant's name, its `holding_limit` in blocks, and optionally how many it has `already_held` |
 | `applications` | Each has an `id`, a `company`, its `blocks`, and `filed_at`, an RFC 3339 time with an offset, which can't be in a leap second |
+| an application's `accept_part` | Whether it would take part of a remainder that can't be granted whole. False by default |
+| an application's `targets` | Some of its blocks, most wanted first. Optional, and only with `accept_part` |
 | `ballots` | Each lists the ids of simultaneous applications, with the winner first. Optional |
 
 Two simultaneous applications have to be in the same ballot if they share a block that isn't
@@ -78,31 +94,39 @@ comes back. They assume that memory doesn't run out, and they stop short of the 
 
 For every release:
 - It's decided if its records are sound, and refused otherwise. Sound means that ids are distinct,
-  companies are listed, each ballot names applications of one filing time, nobody is drawn twice,
-  and every two simultaneous rivals are in one ballot. src/faults.stet has the definitions.
-- A reported problem is true of the records that it names.
+  companies are listed, an application has targets only among its blocks and only if it accepts part,
+  each ballot names applications of one filing time, nobody is drawn twice, and every two
+  simultaneous rivals are in one ballot. src/faults.stet has the definitions.
+- A reported problem is true of the records that it names. A target that's reported is the first
+  that its application didn't apply for.
 - The call always ends, and never panics.
 
 For every release that's decided:
 - No block is granted twice, taken from excluded land, or granted to an application that didn't ask
   for it.
-- Every grant is one connected piece within the size limits, and none takes a company over its
-  holding limit.
+- Every grant, whole or partial, is one connected piece within the size limits, and none takes a
+  company over its holding limit.
 - Every application is decided once, in order of filing time. Simultaneous ones follow the ballots as
   they're listed, and those in no ballot come last, by id. The grants are listed in that order.
 - Of two simultaneous applicants for a block, one is offered it first only if a ballot drew it first.
-  If an application is refused for the holding limit, any simultaneous one of its company's that went
-  ahead of it was drawn ahead of it.
-- An application is granted its whole remainder, unless it has a recorded reason that's true, and
-  that's the first in NOTES.md's list to apply. A later applicant gets a contested block only when
-  every earlier one was refused in that way.
+  If an application is refused or cut for the holding limit, any simultaneous one of its company's
+  that went ahead of it was drawn ahead of it.
+- A remainder that meets every condition is granted whole, with no cuts. If one doesn't, and its
+  application doesn't accept part or has no piece of the minimum size, it's refused with a reason
+  that's true, and that's the first in NOTES.md's list to apply.
+- An application that accepts part is refused only if no selection of its remainder's blocks would be
+  a lawful grant. Otherwise it gets as many blocks of its chosen piece as the limits allow.
+- The chosen piece, the blocks that a trim keeps, the cuts and a refusal for lack of room are the
+  ones that NOTES.md's rules give, with true numbers. Every partial grant has at least one cut.
+- A later applicant gets a contested block only when every earlier one was refused or cut in those
+  ways.
 - A company has one notice for each of its own applications, in priority order, and no others.
   Companies are listed in the order of their first applications.
 - A notice lists exactly the blocks that its application missed. For each, it truly says who got it,
   or that it's excluded or still vacant. A block that was "lost in a ballot" went to an application
   which a recorded ballot drew ahead of this one.
-- When a remainder is refused as split, its pieces hold each of its blocks exactly once. Each piece
-  is connected, and no two share a side.
+- When a remainder is refused or cut as split, its pieces hold each of its blocks exactly once. Each
+  piece is connected, and no two share a side.
 - Granted blocks, missed blocks and each piece's blocks are in the order that the application gave
   them. The pieces are in the order in which it first mentions a block of each.
 

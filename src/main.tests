@@ -3,6 +3,7 @@ import tasks
 import server/scenarios { CommandResult, run_command, start_command }
 
 const example: Str = embed "../examples/copper-ridge.json"
+const partial_example: Str = embed "../examples/river-bend.json"
 const example_report: Str = embed "../test/copper-ridge.txt"
 const example_awards: Str = embed "../test/copper-ridge.json"
 
@@ -27,6 +28,31 @@ test "the example's report, from a file or standard input" with scenarios {
 test "the example's awards as JSON" with scenarios {
   with_tool(() => {
     expect run_command("release.json --json") == CommandResult { stdout: example_awards }
+  })
+}
+
+test "the example of a partial grant" with scenarios {
+  expected = """
+    Grants
+      E1 to Acme: (3,0) (4,0) (5,0)
+      E2 to Boreal: (2,0) (2,1)
+
+    Notice to Acme
+      E1: granted 3 blocks
+        cut, because what was left is in 2 pieces
+        piece: (0,0)
+        piece: (2,0) (3,0) (4,0) (5,0)
+        cut, because it had 4 blocks left, and the maximum is 3
+        freed, and still vacant: (0,0)
+        excluded land: (1,0)
+        freed, and then taken by Boreal's E2: (2,0)
+
+    Notice to Boreal
+      E2: granted 2 blocks
+
+    """
+  with_tool(() => {
+    expect run_command("", input: partial_example) == CommandResult { stdout: expected }
   })
 }
 
