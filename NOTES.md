@@ -1,7 +1,12 @@
 # Notes
 
 ## Open questions about the spec
-None.
+1. What should a trim keep when its targets and the fill wouldn't be one piece? Take (0,0) to (5,0),
+   with the targets (0,0) (5,0) and a maximum of 3. Keeping the targets first gives (0,0) (1,0)
+   (5,0), which SPEC.md and rule 3 forbid. For now rule 3 wins on just those inputs, as step 5 below
+   says, and the grant is (0,0) (1,0) (2,0). No corridor is built toward a target, even where one
+   would fit: with the targets (2,0) (5,0) and a maximum of 4, the grant is (0,0) to (3,0), and not
+   (2,0) to (5,0). Should one be? That would need a rule for which corridor to take.
 
 ## Rules that must always hold
 1. No block is granted twice.
@@ -22,6 +27,8 @@ None.
 12. An application that accepts part is refused only if no lawful grant can be made from its
     remainder. Otherwise it gets as many blocks of its chosen piece as the limits allow.
 13. Every block that a partial grant gives up has a true recorded reason.
+14. A trimmed grant has exactly its allowance of blocks, and has its piece's most wanted target.
+15. With at most one target, a trim keeps just the blocks that are nearest to its start.
 
 ## Other rules
 - Unless its application accepts part, a remainder that's split, or over a size or holding limit, is
@@ -34,11 +41,15 @@ None.
   3. Its allowance is the smaller of the maximum grant and its company's room under the holding
      limit. If that's below the minimum, it's refused as over the holding limit, with the chosen
      piece's size as the blocks left.
-  4. A piece within the allowance is granted. A larger one is trimmed to exactly the allowance,
-     starting from its most wanted target, or else its block that's listed first. It keeps the blocks
-     that are fewest steps from there within the piece, and among equally near ones those listed
-     first.
-- A target that's excluded or already granted is passed over.
+  4. A piece within the allowance is granted. A larger one is trimmed to exactly the allowance. Its
+     start is its most wanted target, or else its block that's listed first. Its targets rank first,
+     most wanted first. Its other blocks follow, by fewest steps from the start within the piece,
+     and among equally near ones as they're listed. The trim keeps the blocks that rank best.
+  5. If those wouldn't be one connected piece, the grant grows from the start instead, a block at a
+     time. It always takes the best ranked block that shares a side with what it has so far. So a
+     target that it never reaches is given up, even if a less wanted one is kept.
+- A target that's excluded, already granted or outside the chosen piece is passed over, and uses none
+  of the allowance.
 - A partial grant's notice has cuts and no refusal. First is `split`, with all of the remainder's
   pieces, if it had several. Then, if the piece was trimmed, is `over_holding_limit` where the room
   was less than the maximum, or else `too_large`, with the piece's size as the blocks left. No other
