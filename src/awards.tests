@@ -135,7 +135,7 @@ fn model_refusal(terms: Terms, company: Text, left: [Block], held: Size) -> Refu
 }
 
 // Each block is a step further than the nearest beside it, until the distances have settled.
-fn model_trim(piece: [Block], start: Block, allowance: Size) -> List<Block> {
+fn model_trim(piece: [Block], start: Block, targets: [Block], allowance: Size) -> List<Block> {
   var steps = Map.of(piece, block => (block, if block == start { 0 } else { piece.size }))
   for _ in piece {
     for a in piece {
@@ -146,7 +146,18 @@ fn model_trim(piece: [Block], start: Block, allowance: Size) -> List<Block> {
   }
 
   by_distance = piece.sorted_by(block => steps[block])
-  piece.filter(block => by_distance[..allowance].has(block))
+  ranked =
+    targets.filter(block => piece.has(block)) + by_distance.filter(block => not targets.has(block))
+  var kept = copy ranked[..allowance]
+  if model_pieces(kept).size > 1 {
+    kept = [start]
+    while kept.size < allowance {
+      next = ranked.first_where(a => not kept.has(a) and kept.any(b => are_beside(a, b)))
+      kept.push(next else panic("the piece is connected"))
+    }
+  }
+
+  piece.filter(block => kept.has(block))
 }
 
 fn model_outcome(terms: Terms, application: Application, left: [Block], held: Size) -> Outcome {
@@ -177,7 +188,7 @@ fn model_outcome(terms: Terms, application: Application, left: [Block], held: Si
   var cuts = List<Refusal>()
   if pieces.size > 1 { cuts.push(:split(Split { pieces })) }
   if blocks_left > allowance {
-    chosen = model_trim(chosen, start, allowance)
+    chosen = model_trim(chosen, start, application.targets.keys(), allowance)
     cuts.push(reason)
   }
 
@@ -251,11 +262,12 @@ test "matches the model, however the applications are listed" (world: World) {
 
 // The 4 by 3 map has little room for winding pieces, or for several that are large enough.
 test "matches the model on ragged ground, where everyone accepts part" (seed: u32) {
+  most_targets = each(3, 36)
   var rng = random.new(seed), queue = List<Application>()
   for day, id in ["A1", "B1", "A2", "B2"] {
     var blocks = samples.drawn("######/".repeat(6)).keys().filter(_ => rng.below(3) > 0)
     rng.shuffle(edit blocks)
-    targets = Set.of(blocks.first_items(rng.below(4)))
+    targets = Set.of(blocks.first_items(rng.below(most_targets + 1)))
     rng.shuffle(edit blocks)
     queue.push(Application {
       ..filed(id, day, ""),

@@ -220,7 +220,7 @@ fn fit_to_limits(
   if allowance < terms.min_blocks { return Outcome { refusal: over_limit } }
   if blocks_left <= allowance { return Outcome { granted: piece } }
 
-  granted = trim.nearest(piece, choice.start_in(piece, targets), allowance)
+  granted = trim.trimmed(piece, choice.start_in(piece, targets), targets, allowance)
   proof if granted.has_all(piece) { pigeonhole(piece.keys(), block => block, granted.keys()) }
   Outcome { granted, cuts: [if room < terms.max_blocks { over_limit } else { too_large }] }
 }

@@ -146,3 +146,49 @@ test "a ballot still decides which of a company's filings uses up its room" {
   expect_grant(e2_first, "E2", "(0,5) (1,5) (2,5) (3,5)", [])
   expect_grant(e2_first, "E1", "(0,0) (1,0) (2,0) (3,0)", [over_limit(7, 4, 8)])
 }
+
+test "a trim keeps a second target, whether it touches the first or the fill joins them" {
+  square = drawn("###/###/###")
+  beside = awarded([e1(square, "(1,1) (1,2)")], max_blocks: 4)
+  expect_grant(beside, "E1", "(1,0) (0,1) (1,1) (1,2)", [too_large(9, 4)])
+  diagonal = awarded([e1(square, "(1,1) (0,0)")], max_blocks: 4)
+  expect_grant(diagonal, "E1", "(0,0) (1,0) (0,1) (1,1)", [too_large(9, 4)])
+}
+
+test "targets beyond the allowance are freed like any other block" {
+  result = awarded([e1(drawn("######"), "(2,0) (3,0) (4,0) (1,0)")], max_blocks: 3)
+  expect_grant(result, "E1", "(2,0) (3,0) (4,0)", [too_large(6, 3)])
+  expect report.text_of(result).lines()[6..] == ["    freed, and still vacant: (0,0) (1,0) (5,0)"]
+}
+
+test "a trim to the holding limit keeps its targets, and frees the rest for a rival" {
+  e2 = Application { ..filed("E2", 86_400_000_000_000, "##"), company: "Boreal" }
+  acme = Company { holding_limit: 50, already_held: 48 }
+  result = awarded([e1(drawn("#####"), "(2,0) (3,0)"), e2], acme: acme)
+  expect_grant(result, "E1", "(2,0) (3,0)", [over_limit(5, 48, 50)])
+  expect_grant(result, "E2", "(0,0) (1,0)", [])
+  expect report.text_of(result).lines()[7..10] == [
+    "    freed, and then taken by Boreal's E2: (0,0) (1,0)",
+    "    freed, and still vacant: (4,0)",
+    "",
+  ]
+}
+
+test "targets outside the chosen piece use none of the allowance" {
+  application = e1(drawn("########"), "(1,0) (0,0) (4,0) (5,0) (6,0)")
+  result = awarded([application], max_blocks: 3, excluded: "(1,0)")
+  pieces = split(["(0,0)", "(2,0) (3,0) (4,0) (5,0) (6,0) (7,0)"])
+  expect_grant(result, "E1", "(4,0) (5,0) (6,0)", [pieces, too_large(6, 3)])
+}
+
+test "the fill is measured from the most wanted target alone" {
+  result = awarded([e1(drawn("#########"), "(3,0) (5,0) (4,0)")], max_blocks: 5)
+  expect_grant(result, "E1", "(1,0) (2,0) (3,0) (4,0) (5,0)", [too_large(9, 5)])
+}
+
+// This case isn't the owner's. See the open question in NOTES.md.
+test "a grant stays in one piece, though that frees a target" {
+  result = awarded([e1(drawn("######"), "(0,0) (5,0)")], max_blocks: 3)
+  expect_grant(result, "E1", "(0,0) (1,0) (2,0)", [too_large(6, 3)])
+  expect report.text_of(result).lines()[6..] == ["    freed, and still vacant: (3,0) (4,0) (5,0)"]
+}

@@ -1,6 +1,7 @@
-// Trims a piece of ground down to the blocks that are nearest to one of them.
+// Trims a piece of ground down to its targets, and the blocks that are nearest to one of them.
 part proofs/trim
 
+import ./choice
 import ./grid { Block, is_connected, touches }
 
 // The block can be reached from `start` in this many steps or fewer, without leaving the piece.
@@ -33,12 +34,45 @@ pub spec fn are_nearest(kept: Set<Block>, start: Block, piece: Set<Block>) -> Bo
   any steps: Size { stops_at(steps, kept, start, piece) }
 }
 
-// Returns the `count` blocks that are fewest steps from `start`, in the piece's order. Among
-// equally near ones, it keeps those that the piece lists first.
-pub fn nearest(piece: Set<Block>, start: Block, count: Size) -> Set<Block> {
-  proved require is_connected(piece), piece.has(start), 1 <= count <= piece.size
+// Returns `count` of the piece's blocks, in its order. Targets rank first, and then the blocks that
+// are nearest to `start`. The grant grows from there by the best block that touches it, so it's
+// always connected, and it's just the best blocks whenever those are.
+pub fn trimmed(piece: Set<Block>, start: Block, targets: Set<Block>, count: Size) -> Set<Block> {
+  proved require is_connected(piece), choice.is_start(start, piece, targets)
+  proved require 1 <= count <= piece.size
   claim result.size == count and result.has(start) and is_connected(result)
   claim grid.is_in_order_of(result.keys(), piece)
+  claim terminates
+
+  fill = nearest(piece, start, count)
+  if targets.size <= 1 { return grid.reordered(fill, piece) }
+
+  // `in_reach` has the places in `targets` of those that touch what's kept.
+  var kept = Set<Block>(), in_reach = Heap<Int>(), filled = 0
+  while kept.size < count {
+    block = if in_reach.pop((a, b) => a < b) is some(place) {
+      targets.key_at(place)
+    } else {
+      filled += 1
+      fill.key_at(filled - 1)
+    }
+
+    if not kept.add(block) { continue }
+    for next in block.neighbors() {
+      place = targets.position(next) else continue
+      if piece.has(next) and not kept.has(next) { in_reach.push(place, (a, b) => a < b) }
+    }
+  }
+
+  grid.reordered(kept, piece)
+}
+
+// Returns the `count` blocks that are fewest steps from `start`, nearest first. Equally near ones
+// are in the piece's order.
+fn nearest(piece: Set<Block>, start: Block, count: Size) -> Set<Block> {
+  proved require is_connected(piece), piece.has(start), 1 <= count <= piece.size
+  claim result.size == count and result.has(start) and is_connected(result)
+  claim piece.has_all(result)
   claim are_nearest(result, start, piece)
   claim terminates
 
@@ -67,10 +101,7 @@ pub fn nearest(piece: Set<Block>, start: Block, count: Size) -> Set<Block> {
     spec steps += 1
   }
 
-  ordered = grid.reordered(kept, piece)
-  proof stays_connected(kept, ordered)
-  proof order_is_ignored(steps, kept, ordered, start, piece)
-  ordered
+  kept
 }
 
 // Returns the piece's blocks that touch the ring and aren't yet kept, in the piece's order.

@@ -1,32 +1,55 @@
 import ./samples { drawn, written }
 
-fn trimmed(piece: Set<Block>, start: Str, count: Size) -> Text {
-  nearest(piece, written(start).key_at(0), count).map(grid.shown_block).join(" ")
+// The first target is the start.
+fn left_of(piece: Set<Block>, targets: Str, count: Size) -> Text {
+  trimmed(piece, written(targets).key_at(0), written(targets), count)
+    .map(grid.shown_block)
+    .join(" ")
 }
 
 test "equally near blocks are kept as they're listed" {
   square = drawn("###/###/###")
-  expect trimmed(square, "(1,1)", 4) == "(1,0) (0,1) (1,1) (2,1)"
-  expect trimmed(square, "(0,0)", 4) == "(0,0) (1,0) (2,0) (0,1)"
-  expect trimmed(Set.of(square.keys().reversed()), "(0,0)", 4) == "(0,2) (0,1) (1,0) (0,0)"
+  expect left_of(square, "(1,1)", 4) == "(1,0) (0,1) (1,1) (2,1)"
+  expect left_of(square, "(0,0)", 4) == "(0,0) (1,0) (2,0) (0,1)"
+  expect left_of(Set.of(square.keys().reversed()), "(0,0)", 4) == "(0,2) (0,1) (1,0) (0,0)"
 }
 
 test "a tie goes by the block's own place, and not by that of the block that leads to it" {
-  expect trimmed(written("(0,0) (1,0) (-1,0) (-2,0) (2,0)"), "(0,0)", 4)
+  expect left_of(written("(0,0) (1,0) (-1,0) (-2,0) (2,0)"), "(0,0)", 4)
     == "(0,0) (1,0) (-1,0) (-2,0)"
 }
 
 test "steps stay within the piece" {
   horseshoe = written("(2,0) (0,0) (2,1) (0,1) (2,2) (1,2) (0,2)")
-  expect trimmed(horseshoe, "(0,0)", 4) == "(0,0) (0,1) (1,2) (0,2)"
+  expect left_of(horseshoe, "(0,0)", 4) == "(0,0) (0,1) (1,2) (0,2)"
 }
 
 test "it can keep just the start, or everything" {
-  expect trimmed(drawn("###"), "(2,0)", 1) == "(2,0)"
-  expect trimmed(drawn("###"), "(2,0)", 3) == "(0,0) (1,0) (2,0)"
+  expect left_of(drawn("###"), "(2,0)", 1) == "(2,0)"
+  expect left_of(drawn("###"), "(2,0)", 3) == "(0,0) (1,0) (2,0)"
 }
 
 test "a piece at the edge of the grid can be trimmed" {
   edge = List.filled_by(3, at => Block { column: Int.max_value() - at, row: Int.min_value() })
-  expect nearest(Set.of(edge), edge[0], 2).keys() == edge[..2]
+  targets = Set.of(edge[..each(0..=3)])
+  expect trimmed(Set.of(edge), edge[0], targets, 2).keys() == edge[..2]
+}
+
+test "a target is kept if only a less wanted one joins it to the rest" {
+  expect left_of(drawn("######"), "(2,0) (5,0) (4,0) (3,0)", 4) == "(2,0) (3,0) (4,0) (5,0)"
+}
+
+test "a target that would be cut off is given up, however many there are" {
+  expect left_of(drawn("######"), "(0,0) (5,0)", 3) == "(0,0) (1,0) (2,0)"
+  expect left_of(drawn("######"), "(0,0) (5,0) (4,0)", 3) == "(0,0) (1,0) (2,0)"
+  expect left_of(drawn("##/##"), "(0,0) (1,1)", 2) == "(0,0) (1,0)"
+}
+
+test "the room that a cut off target leaves goes to a target in reach, before other ground" {
+  expect left_of(drawn("#######"), "(1,0) (6,0) (2,0)", 2) == "(1,0) (2,0)"
+  expect left_of(drawn("#########"), "(2,0) (8,0) (3,0) (4,0)", 4) == "(1,0) (2,0) (3,0) (4,0)"
+}
+
+test "no corridor is built toward a target" {
+  expect left_of(drawn("######"), "(2,0) (5,0)", 4) == "(0,0) (1,0) (2,0) (3,0)"
 }
