@@ -6,10 +6,11 @@ set -eu
 # The smallest and the largest grant may follow them.
 # Application n is filed by company n % 1000, and one ballot draws them all in reverse.
 # Applications accept part once `part` is set. If `aim` is too, their targets are all of their
-# blocks, last first.
+# blocks, last first. With a `stride`, the list steps back by that many blocks at a time, and wraps
+# around.
 report_on() {
   awk -v min="${2:-6}" -v max="${3:-1000000}" '
-    function apply(left, width, height, only_even, gap,    x, y, comma, count) {
+    function apply(left, width, height, only_even, gap,    x, y, comma, count, at) {
       printf "%s{\"id\":\"E%d\",\"company\":\"C%d\",", (n ? "," : ""), n, n % 1000
       printf "\"filed_at\":\"2027-01-04T09:00:00Z\",\"blocks\":["
       for (y = 0; y < height; y++) for (x = left; x < left + width; x++) {
@@ -23,7 +24,9 @@ report_on() {
       if (part) printf ",\"accept_part\":true"
       if (aim) {
         printf ",\"targets\":["
-        while (count--) printf "%s%s", listed[count], (count ? "," : "")
+        for (at = 0; at < count; at++) {
+          printf "%s%s", (at ? "," : ""), listed[count - 1 - at * (stride ? stride : 1) % count]
+        }
         printf "]"
       }
       print "}"
@@ -70,10 +73,20 @@ report_on 'for (i = 0; i < 100000; i++) apply(i, 2, 5)'
 expect_lines 50000 'granted 10 blocks'
 expect_lines 50000 'refused, because it had 5 blocks left'
 
-# The whole map, trimmed by the block that's furthest from its last.
+# The whole map, trimmed by its least wanted target.
 report_on 'part = aim = 1; apply(0, 1000, 1000)' 6 999999
 expect_lines 1 'granted 999999 blocks'
 expect_lines 1 'freed, and still vacant: (0,0)'
+
+# Scattered targets, so that very many are in reach at once. Only the least wanted is freed.
+report_on 'part = aim = 1; stride = 381967; apply(0, 1000, 1000)' 6 999999
+expect_lines 1 'granted 999999 blocks'
+expect_lines 1 'freed, and still vacant: (966,381)'
+
+# A row whose most wanted targets are scattered along it, so nearly all of them would be cut off.
+report_on 'part = aim = 1; stride = 381967; apply(0, 1000000, 1)' 6 500000
+expect_lines 1 'granted 500000 blocks'
+expect_lines 1 'E0 to C0: (500000,0) (500001,0) '
 
 # A single row, in which each block is a step further than the one before.
 report_on 'part = 1; apply(0, 1000000, 1)' 6 999999
