@@ -29,9 +29,73 @@ spec fn stops_at(steps: Int, kept: Set<Block>, start: Block, piece: Set<Block>) 
     }
 }
 
-pub spec fn are_nearest(kept: Set<Block>, start: Block, piece: Set<Block>) -> Bool {
+spec fn are_nearest(kept: Set<Block>, start: Block, piece: Set<Block>) -> Bool {
   opaque
   any steps: Size { stops_at(steps, kept, start, piece) }
+}
+
+// `a` is fewer steps from `start` than `b`, or is as near and listed first.
+spec fn is_nearer(a: Block, b: Block, start: Block, piece: Set<Block>) -> Bool {
+  any steps: Size {
+    is_within(steps, a, start, piece)
+      and not is_within(steps - 1, b, start, piece)
+      and (not is_within(steps, b, start, piece) or grid.comes_before(piece, a, b))
+  }
+}
+
+// Targets rank first, most wanted first. The other blocks follow, nearest first.
+spec fn outranks(a: Block, b: Block, start: Block, piece: Set<Block>, targets: Set<Block>) -> Bool {
+  if targets.has(b) { return grid.comes_before(targets, a, b) }
+  targets.has(a) or is_nearer(a, b, start, piece)
+}
+
+// These are the piece's best ranked blocks, whether or not they're connected.
+spec fn are_best(blocks: Set<Block>, start: Block, piece: Set<Block>, targets: Set<Block>) -> Bool {
+  piece.has_all(blocks) and every a in blocks {
+    every b in piece { blocks.has(b) or outranks(a, b, start, piece, targets) }
+  }
+}
+
+spec fn borders(block: Block, ground: [Block]) -> Bool {
+  not ground.has(block) and any other in ground { touches(other, block) }
+}
+
+// The block is the start if nothing is kept yet, and otherwise the best that borders what is.
+spec fn is_next(
+  block: Block,
+  kept: [Block],
+  start: Block,
+  piece: Set<Block>,
+  targets: Set<Block>,
+) -> Bool {
+  if kept.size == 0 { return block == start }
+  piece.has(block) and borders(block, kept) and every other in piece {
+    if other != block and borders(other, kept) { outranks(block, other, start, piece, targets) }
+  }
+}
+
+spec fn is_grown(order: [Block], start: Block, piece: Set<Block>, targets: Set<Block>) -> Bool {
+  every at, block in order { is_next(block, order[..at], start, piece, targets) }
+}
+
+// These are the blocks that the rules give, for a trim to this size. They grew from the start. With
+// one target or none they're the nearest, and if the best blocks are connected they're just those.
+pub spec fn is_right(
+  kept: Set<Block>,
+  start: Block,
+  piece: Set<Block>,
+  targets: Set<Block>,
+) -> Bool {
+  opaque
+  (any grown: Set<Block> {
+    grown == kept and is_grown(grown.keys(), start, piece, targets)
+  })
+    and (if targets.size <= 1 { are_nearest(kept, start, piece) })
+    and every best: Set<Block> {
+      if best.size == kept.size and are_best(best, start, piece, targets) and is_connected(best) {
+        best == kept
+      }
+    }
 }
 
 // Returns `count` of the piece's blocks, in its order. Targets rank first, and then the blocks that
@@ -42,29 +106,104 @@ pub fn trimmed(piece: Set<Block>, start: Block, targets: Set<Block>, count: Size
   proved require 1 <= count <= piece.size
   claim result.size == count and result.has(start) and is_connected(result)
   claim grid.is_in_order_of(result.keys(), piece)
+  claim is_right(result, start, piece, targets)
   claim terminates
 
   fill = nearest(piece, start, count)
-  if targets.size <= 1 { return grid.reordered(fill, piece) }
+  proof if targets.size <= 1 { nearest_is_grown(fill, start, piece, targets) }
+
+  // With no other target to look for, growing would only copy the fill.
+  kept = if targets.size <= 1 { fill } else { grown(piece, start, targets, fill) }
+  ordered = grid.reordered(kept, piece)
+  proof stays_connected(kept, ordered)
+  proof growth_is_right(kept, ordered, start, piece, targets)
+  ordered
+}
+
+// Returns as many blocks as `fill` has, in the order that they're taken. Each is the most wanted
+// target that touches those before it, or else the next of `fill`.
+fn grown(piece: Set<Block>, start: Block, targets: Set<Block>, fill: Set<Block>) -> Set<Block> {
+  proved require piece.has(start), piece.has_all(fill), is_nearest_first(fill, start, piece)
+  claim result.size == fill.size and piece.has_all(result) and is_connected(result)
+  claim is_grown(result.keys(), start, piece, targets)
+  claim terminates
 
   // `in_reach` has the places in `targets` of those that touch what's kept.
   var kept = Set<Block>(), in_reach = Heap<Int>(), filled = 0
-  while kept.size < count {
-    block = if in_reach.pop((a, b) => a < b) is some(place) {
+  while kept.size < fill.size {
+    decreases (fill.size - kept.size, in_reach.size + fill.size - filled)
+    invariant 0 <= filled <= fill.size and kept.size <= fill.size
+    invariant every done in fill.keys()[..filled] { kept.has(done) }
+    invariant piece.has_all(kept) and is_connected(kept)
+    invariant is_grown(kept.keys(), start, piece, targets)
+    invariant is_heap(in_reach.items(), is_more_wanted)
+    invariant are_in_reach(in_reach.items(), kept, piece, targets)
+    invariant has_all_in_reach(in_reach.items(), kept, piece, targets)
+
+    proof pigeonhole(fill.keys()[..filled], block => block, kept.keys())
+    spec inner = kept
+    spec waiting = in_reach.items()
+    block = if in_reach.pop(is_more_wanted) is some(place) {
+      proof permutation_has_same_items(in_reach.items() + [place], waiting)
+      proof target_is_next(place, waiting, kept, start, piece, targets)
       targets.key_at(place)
     } else {
+      proof fill_is_next(fill, filled, kept, start, piece, targets)
       filled += 1
       fill.key_at(filled - 1)
     }
 
+    prove kept.has(block) or is_next(block, kept.keys(), start, piece, targets)
     if not kept.add(block) { continue }
-    for next in block.neighbors() {
-      place = targets.position(next) else continue
-      if piece.has(next) and not kept.has(next) { in_reach.push(place, (a, b) => a < b) }
-    }
+    prove kept.keys() == inner.keys() + [block]
+    proof grows_by_one(inner, block, kept, start, piece, targets)
+    add_targets_around(edit in_reach, block, kept, piece, targets)
+    prove are_in_reach(in_reach.items(), kept, piece, targets)
+    prove has_all_in_reach(in_reach.items(), kept, piece, targets)
   }
 
-  grid.reordered(kept, piece)
+  kept
+}
+
+fn is_more_wanted(place: Int, other: Int) -> Bool { place < other }
+
+// Adds the place of each target in the piece that touches the block and isn't yet kept.
+fn add_targets_around(
+  edit places: Heap<Int>,
+  block: Block,
+  kept: Set<Block>,
+  piece: Set<Block>,
+  targets: Set<Block>,
+) {
+  proved require is_heap(places.items(), is_more_wanted)
+  claim is_heap(places.items(), is_more_wanted)
+  claim every place: Int {
+    places.items().has(place)
+      == ((old places).items().has(place)
+        or (0 <= place < targets.size
+          and piece.has(targets.key_at(place))
+          and not kept.has(targets.key_at(place))
+          and touches(block, targets.key_at(place))))
+  }
+
+  around = block.neighbors()
+  for at, next in around {
+    invariant is_heap(places.items(), is_more_wanted)
+    invariant every place: Int {
+      places.items().has(place)
+        == ((old places).items().has(place)
+          or (0 <= place < targets.size
+            and piece.has(targets.key_at(place))
+            and not kept.has(targets.key_at(place))
+            and around[..at].has(targets.key_at(place))))
+    }
+
+    place = targets.position(next) else continue
+    if kept.has(next) or not piece.has(next) { continue }
+    spec before = places.items()
+    places.push(place, is_more_wanted)
+    proof permutation_has_same_items(places.items(), before + [place])
+  }
 }
 
 // Returns the `count` blocks that are fewest steps from `start`, nearest first. Equally near ones
@@ -73,7 +212,7 @@ fn nearest(piece: Set<Block>, start: Block, count: Size) -> Set<Block> {
   proved require is_connected(piece), piece.has(start), 1 <= count <= piece.size
   claim result.size == count and result.has(start) and is_connected(result)
   claim piece.has_all(result)
-  claim are_nearest(result, start, piece)
+  claim are_nearest(result, start, piece) and is_nearest_first(result, start, piece)
   claim terminates
 
   var kept = Set.of([start]), ring: List<Block> = [start]
@@ -83,6 +222,7 @@ fn nearest(piece: Set<Block>, start: Block, count: Size) -> Set<Block> {
     invariant 0 <= steps < kept.size <= count
     invariant kept.has(start) and piece.has_all(kept) and is_connected(kept)
     invariant stops_at(steps, kept, start, piece)
+    invariant is_nearest_first(kept, start, piece)
     invariant if kept.size < count {
       is_ring(ring, steps, start, piece) and every block in ring { kept.has(block) }
     }
@@ -94,10 +234,18 @@ fn nearest(piece: Set<Block>, start: Block, count: Size) -> Set<Block> {
     proof has_a_way_out(piece, inner, start)
     prove ring.size > 0
     added = ring.first_items(count - kept.size)
-    kept.extend(added)
-    prove every block: Block { kept.has(block) == (inner.has(block) or added.has(block)) }
-    proof sizes_add_up(inner, added, kept)
+
+    // `extend` has no claim about the order of what it adds.
+    for at, block in added {
+      invariant kept.keys() == inner.keys() + added[..at]
+
+      prove not inner.has(block) and not added[..at].has(block)
+      kept.add(block)
+    }
+
     proof stays_connected(inner, kept)
+    prove kept.keys() == inner.keys() + added
+    proof stays_nearest_first(inner, ring, added.size, kept, steps, start, piece)
     spec steps += 1
   }
 

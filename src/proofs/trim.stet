@@ -59,23 +59,247 @@ proof fn stays_connected(inner: Set<Block>, outer: Set<Block>) {
   claim is_connected(outer)
 }
 
-proof fn sizes_add_up(inner: Set<Block>, added: [Block], outer: Set<Block>) {
-  require added.all_distinct(block => block), every block in added { not inner.has(block) }
-  require every block: Block { outer.has(block) == (inner.has(block) or added.has(block)) }
-  claim outer.size == inner.size + added.size
-
-  pigeonhole(inner.keys() + added, block => block, outer.keys())
-  pigeonhole(outer.keys(), block => block, inner.keys() + added)
+// The start is first. Each later block touches an earlier one, and is nearer than all the rest.
+spec fn is_nearest_first(order: Set<Block>, start: Block, piece: Set<Block>) -> Bool {
+  every at, block in order.keys() {
+    if at == 0 {
+      block == start
+    } else {
+      (any other in order.keys()[..at] { touches(other, block) }) and every other in piece {
+        other == block or order.keys()[..at].has(other) or is_nearer(block, other, start, piece)
+      }
+    }
+  }
 }
 
-proof fn order_is_ignored(
-  steps: Size,
-  kept: Set<Block>,
-  same: Set<Block>,
+proof fn stays_nearest_first(
+  inner: Set<Block>,
+  ring: [Block],
+  count: Int,
+  outer: Set<Block>,
+  steps: Int,
   start: Block,
   piece: Set<Block>,
 ) {
-  require stops_at(steps, kept, start, piece),
-    every block: Block { same.has(block) == kept.has(block) }
-  claim are_nearest(same, start, piece)
+  require 0 <= steps < inner.size, 0 <= count <= ring.size
+  require outer.keys() == inner.keys() + ring[..count]
+  require is_nearest_first(inner, start, piece)
+  require is_ring(ring, steps + 1, start, piece), grid.is_in_order_of(ring, piece)
+  require every block in piece {
+    inner.has(block) or not is_within(steps, block, start, piece)
+  }
+
+  require every block in ring {
+    any other in inner { touches(other, block) }
+  }
+
+  claim is_nearest_first(outer, start, piece)
+
+  prove every at, block in ring {
+    every other in piece {
+      if other != block and not inner.has(other) and not ring[..at].has(other) {
+        is_nearer(block, other, start, piece)
+      }
+    }
+  } by {
+    spec further: Size = steps + 1
+    prove is_within(further, block, start, piece)
+  }
+
+  prove every at in 0..inner.size { outer.keys()[..at] == inner.keys()[..at] }
+  prove every at in inner.size..outer.size {
+    outer.keys()[..at] == inner.keys() + ring[..at - inner.size]
+  }
+}
+
+proof fn nearest_is_grown(order: Set<Block>, start: Block, piece: Set<Block>, targets: Set<Block>) {
+  require is_nearest_first(order, start, piece), piece.has_all(order)
+  require targets.size <= 1, choice.is_start(start, piece, targets)
+  claim is_grown(order.keys(), start, piece, targets)
+
+  prove every block in piece {
+    if targets.has(block) { block == start }
+  }
+}
+
+// Each place is that of a target in the piece which touches what's kept.
+spec fn are_in_reach(
+  places: [Int],
+  kept: Set<Block>,
+  piece: Set<Block>,
+  targets: Set<Block>,
+) -> Bool {
+  every place in places {
+    0 <= place < targets.size
+      and piece.has(targets.key_at(place))
+      and any other in kept { touches(other, targets.key_at(place)) }
+  }
+}
+
+spec fn has_all_in_reach(
+  places: [Int],
+  kept: Set<Block>,
+  piece: Set<Block>,
+  targets: Set<Block>,
+) -> Bool {
+  every place, target in targets.keys() {
+    if piece.has(target) and borders(target, kept.keys()) { places.has(place) }
+  }
+}
+
+proof fn target_is_next(
+  place: Int,
+  places: [Int],
+  kept: Set<Block>,
+  start: Block,
+  piece: Set<Block>,
+  targets: Set<Block>,
+) {
+  require are_in_reach(places, kept, piece, targets), has_all_in_reach(places, kept, piece, targets)
+  require places.has(place), every other in places { place <= other }
+  claim 0 <= place < targets.size
+  claim kept.has(targets.key_at(place))
+    or is_next(targets.key_at(place), kept.keys(), start, piece, targets)
+}
+
+proof fn fill_is_next(
+  fill: Set<Block>,
+  at: Int,
+  kept: Set<Block>,
+  start: Block,
+  piece: Set<Block>,
+  targets: Set<Block>,
+) {
+  require 0 <= at < fill.size, piece.has_all(fill), is_nearest_first(fill, start, piece)
+  require every done in fill.keys()[..at] { kept.has(done) }
+  require is_grown(kept.keys(), start, piece, targets), has_all_in_reach([], kept, piece, targets)
+  claim kept.has(fill.key_at(at)) or is_next(fill.key_at(at), kept.keys(), start, piece, targets)
+
+  prove if kept.size > 0 { kept.keys()[0] == start }
+}
+
+proof fn grows_by_one(
+  inner: Set<Block>,
+  block: Block,
+  outer: Set<Block>,
+  start: Block,
+  piece: Set<Block>,
+  targets: Set<Block>,
+) {
+  require is_grown(inner.keys(), start, piece, targets), is_connected(inner)
+  require is_next(block, inner.keys(), start, piece, targets),
+    outer.keys() == inner.keys() + [block]
+  claim is_grown(outer.keys(), start, piece, targets) and is_connected(outer)
+
+  prove every at in 0..=inner.size { outer.keys()[..at] == inner.keys()[..at] }
+
+  if inner.size > 0 { stays_connected(inner, outer) }
+}
+
+proof fn stays_within(steps: Int, more: Int, block: Block, start: Block, piece: Set<Block>) {
+  require steps <= more, is_within(steps, block, start, piece)
+  claim is_within(more, block, start, piece)
+}
+
+proof fn ranks_never_tie(a: Block, b: Block, start: Block, piece: Set<Block>, targets: Set<Block>) {
+  claim not (outranks(a, b, start, piece, targets) and outranks(b, a, start, piece, targets))
+
+  prove every steps: Size {
+    every more: Size {
+      every block: Block {
+        if steps < more and is_within(steps, block, start, piece) {
+          is_within(more - 1, block, start, piece) and is_within(more, block, start, piece)
+        }
+      }
+    }
+  } by {
+    stays_within(steps, more - 1, block, start, piece)
+  }
+}
+
+// While some of the best blocks are missing, one of them borders what's kept, and it outranks any
+// block that isn't among them.
+proof fn takes_only_the_best(
+  order: Set<Block>,
+  count: Int,
+  best: Set<Block>,
+  start: Block,
+  piece: Set<Block>,
+  targets: Set<Block>,
+) {
+  require 0 <= count <= order.size == best.size, choice.is_start(start, piece, targets)
+  require is_grown(order.keys(), start, piece, targets)
+  require are_best(best, start, piece, targets), is_connected(best)
+  claim every block in order.keys()[..count] { best.has(block) }
+  decreases count
+
+  if count == 0 { return }
+  takes_only_the_best(order, count - 1, best, start, piece, targets)
+  spec kept = order.keys()[..count - 1]
+  spec block = order.keys()[count - 1]
+  prove is_next(block, kept, start, piece, targets)
+  if count == 1 {
+    spec other = best.key_at(0)
+    prove is_within(0, start, start, piece)
+    prove other == start or outranks(start, other, start, piece, targets)
+    ranks_never_tie(start, other, start, piece, targets)
+  } else {
+    prove kept[0] == start
+    has_a_border(best, kept)
+    prove every other in best {
+      if borders(other, kept) { best.has(block) }
+    } by {
+      ranks_never_tie(block, other, start, piece, targets)
+    }
+  }
+}
+
+spec fn those_in(ground: Set<Block>, list: [Block]) -> Set<Block> {
+  var found = ground
+  found.retain(block => list.has(block))
+  found
+}
+
+proof fn has_a_border(best: Set<Block>, kept: [Block]) {
+  require is_connected(best), 0 < kept.size < best.size, best.has(kept[0])
+  claim any other in best { borders(other, kept) }
+
+  spec side = those_in(best, kept)
+  pigeonhole(side.keys(), block => block, kept)
+  has_a_way_out(best, side, kept[0])
+}
+
+proof fn growth_is_right(
+  order: Set<Block>,
+  kept: Set<Block>,
+  start: Block,
+  piece: Set<Block>,
+  targets: Set<Block>,
+) {
+  require choice.is_start(start, piece, targets), is_grown(order.keys(), start, piece, targets)
+  require kept.size == order.size > 0, every block: Block { kept.has(block) == order.has(block) }
+  require if targets.size <= 1 { are_nearest(order, start, piece) }
+  claim kept.has(start) and is_right(kept, start, piece, targets)
+
+  prove order.keys()[0] == start
+  prove order == kept
+  prove every steps: Size {
+    if stops_at(steps, order, start, piece) { stops_at(steps, kept, start, piece) }
+  }
+
+  prove if targets.size <= 1 { are_nearest(kept, start, piece) }
+  prove every best: Set<Block> {
+    if best.size == kept.size and are_best(best, start, piece, targets) and is_connected(best) {
+      best == kept
+    }
+  } by {
+    takes_only_the_best(order, order.size, best, start, piece, targets)
+    prove order.keys()[..order.size] == order.keys()
+    prove best.has_all(order)
+    prove every block in best { order.has(block) } by {
+      if not order.has(block) {
+        pigeonhole(order.keys() + [block], each => each, best.keys())
+      }
+    }
+  }
 }
