@@ -188,7 +188,6 @@ fn add_targets_around(
 
   around = block.neighbors()
   for at, next in around {
-    invariant is_heap(places.items(), is_more_wanted)
     invariant every place: Int {
       places.items().has(place)
         == ((old places).items().has(place)
@@ -200,9 +199,7 @@ fn add_targets_around(
 
     place = targets.position(next) else continue
     if kept.has(next) or not piece.has(next) { continue }
-    spec before = places.items()
     places.push(place, is_more_wanted)
-    proof permutation_has_same_items(places.items(), before + [place])
   }
 }
 

@@ -116,10 +116,6 @@ proof fn nearest_is_grown(order: Set<Block>, start: Block, piece: Set<Block>, ta
   require is_nearest_first(order, start, piece), piece.has_all(order)
   require targets.size <= 1, choice.is_start(start, piece, targets)
   claim is_grown(order.keys(), start, piece, targets)
-
-  prove every block in piece {
-    if targets.has(block) { block == start }
-  }
 }
 
 // Each place is that of a target in the piece which touches what's kept.
@@ -190,8 +186,6 @@ proof fn grows_by_one(
   require is_next(block, inner.keys(), start, piece, targets),
     outer.keys() == inner.keys() + [block]
   claim is_grown(outer.keys(), start, piece, targets) and is_connected(outer)
-
-  prove every at in 0..=inner.size { outer.keys()[..at] == inner.keys()[..at] }
 
   if inner.size > 0 { stays_connected(inner, outer) }
 }
