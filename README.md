@@ -8,7 +8,8 @@ Applications are taken in order of filing time, and recorded ballots settle ties
 remainder is granted whole if it's one connected piece, is within the size limits, and keeps the
 company within its holding limit. Otherwise it's refused with a reason, and freed for later
 applicants. An applicant may elect to take part instead. It then gets one piece, chosen by its targets
-and trimmed to the limits, and only the rest is freed. NOTES.md has the rules in full.
+and trimmed to the limits, and only the rest is freed. A trim keeps the piece's targets first, except
+those that would be cut off from the rest of the grant. NOTES.md has the rules in full.
 
 ## The command
 
@@ -42,7 +43,7 @@ they're a list, `cuts`, in the same form as a `refusal`. Other notices don't hav
 
 It exits with 0 once the release is decided, 1 if the records are faulty, 2 for a wrong option or
 input that can't be read, and 3 if output was lost. If the reader of a pipe goes away, it ends
-quietly with 141. A million blocks take a second or two and up to 400 MB, or 1.1 GB if each is an
+quietly with 141. A million blocks take a second or two and up to 500 MB, or 1.1 GB if each is an
 application of its own. Very long names take more.
 
 ### The input
@@ -118,6 +119,10 @@ For every release that's decided:
   a lawful grant. Otherwise it gets as many blocks of its chosen piece as the limits allow.
 - The chosen piece, the blocks that a trim keeps, the cuts and a refusal for lack of room are the
   ones that NOTES.md's rules give, with true numbers. Every partial grant has at least one cut.
+- A trimmed grant has exactly its allowance of blocks, and has its piece's most wanted target. It's
+  the piece's targets, most wanted first, and then the other blocks that are nearest to the first,
+  whenever those make one connected piece. Otherwise it's grown as NOTES.md says. With one target
+  or none, it's just the blocks that are nearest to its start.
 - A later applicant gets a contested block only when every earlier one was refused or cut in those
   ways.
 - A company has one notice for each of its own applications, in priority order, and no others.
