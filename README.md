@@ -8,8 +8,9 @@ Applications are taken in order of filing time, and recorded ballots settle ties
 remainder is granted whole if it's one connected piece, is within the size limits, and keeps the
 company within its holding limit. Otherwise it's refused with a reason, and freed for later
 applicants. An applicant may elect to take part instead. It then gets one piece, chosen by its targets
-and trimmed to the limits, and only the rest is freed. A trim keeps the piece's targets first, except
-those that would be cut off from the rest of the grant. NOTES.md has the rules in full.
+and trimmed to the limits, and only the rest is freed. A trim keeps the piece's most wanted target, and
+puts its other targets first as far as it can reach them. It doesn't build a path to one, so it can
+give up a target and keep ordinary ground. NOTES.md has the rules in full.
 
 ## The command
 
@@ -93,13 +94,19 @@ fn main() {
 The proofs cover `claims.award`, from the `Release` that it's given to the `Awards` or `Problem` that
 comes back. They assume that memory doesn't run out, and they stop short of the command.
 
+They're about one release, and take its records as given. So ground from an earlier release can be
+granted again unless it's listed as excluded. And if you call the library, reading the records is up
+to you: `Timestamp.parse` moves a leap second into the next second, and `json.decode` skips a
+misspelled field. The command refuses both.
+
 For every release:
-- It's decided if its records are sound, and refused otherwise. Sound means that ids are distinct,
-  companies are listed, an application has targets only among its blocks and only if it accepts part,
-  each ballot names applications of one filing time, nobody is drawn twice, and every two
-  simultaneous rivals are in one ballot. src/faults.stet has the definitions.
-- A reported problem is true of the records that it names. A target that's reported is the first
-  that its application didn't apply for.
+- It's decided if its records are sound. Otherwise nothing is awarded. Sound means that:
+  - ids are distinct, and every applicant is among the companies
+  - an application has targets only if it accepts part, and only among its own blocks
+  - each ballot names applications of one filing time, and no application is drawn twice
+  - no ballot is missing, by the rule under "The input".
+- A reported problem is true of the records that it names. If it's a target outside the application's
+  blocks, it's the first such target.
 - The call always ends, and never panics.
 
 For every release that's decided:
@@ -109,22 +116,29 @@ For every release that's decided:
   company over its holding limit.
 - Every application is decided once, in order of filing time. Simultaneous ones follow the ballots as
   they're listed, and those in no ballot come last, by id. The grants are listed in that order.
-- Of two simultaneous applicants for a block, one is offered it first only if a ballot drew it first.
-  If an application is refused or cut for the holding limit, any simultaneous one of its company's
-  that went ahead of it was drawn ahead of it.
-- A remainder that meets every condition is granted whole, with no cuts. If one doesn't, and its
-  application doesn't accept part or has no piece of the minimum size, it's refused with a reason
-  that's true, and that's the first in NOTES.md's list to apply.
+- When simultaneous applications want the same open block, a ballot decides which is offered it
+  first. A ballot also decides which of a company's simultaneous applications goes first, whenever
+  the one that goes second is refused or cut for the holding limit.
+- A remainder that meets every condition is granted whole, with no cuts.
+- Any other remainder is refused if its application doesn't accept part, or if it has no piece of the
+  minimum size. The reason given is the first of these that's true: nothing left, split, too small,
+  too large, over the holding limit.
 - An application that accepts part is refused only if no selection of its remainder's blocks would be
   a lawful grant. Otherwise it gets as many blocks of its chosen piece as the limits allow.
-- The chosen piece, the blocks that a trim keeps, the cuts and a refusal for lack of room are the
-  ones that NOTES.md's rules give, with true numbers. Every partial grant has at least one cut.
-- A trimmed grant has exactly its allowance of blocks, and has its piece's most wanted target. It's
-  the piece's targets, most wanted first, and then the other blocks that are nearest to the first,
-  whenever those make one connected piece. Otherwise it's grown as NOTES.md says. With one target
-  or none, it's just the blocks that are nearest to its start.
-- A later applicant gets a contested block only when every earlier one was refused or cut in those
-  ways.
+- The chosen piece is the one with the most wanted target, among those of at least the minimum size.
+  If none of those has a target, it's the first of the largest.
+- Every partial grant has at least one cut. Its cuts, or its refusal if the company has too little
+  room under its holding limit, are the ones that NOTES.md's rules give, with true numbers.
+- A trim keeps the piece's most wanted target, or its first block if it has no target. That block is
+  the *start*.
+- A trim ranks the piece's targets first, most wanted first, and then its other blocks, nearest to
+  the start first. It keeps the best ranked blocks if they make one connected piece, as they always
+  do with one target or none.
+- If they don't, the grant grows from the start, each time by the best ranked block that touches it.
+  So only the most wanted target is sure to be kept. Another can be freed even though a connected
+  grant had room for it, and even while a less wanted one is kept.
+- A later applicant gets a contested block only when every earlier applicant for it was refused or
+  cut in those ways.
 - A company has one notice for each of its own applications, in priority order, and no others.
   Companies are listed in the order of their first applications.
 - A notice lists exactly the blocks that its application missed. For each, it truly says who got it,
