@@ -52,3 +52,44 @@ The first three are named in NOTES.md or the code, and could hurt a user. I ran 
 - A million blocks in 12 shapes, among them coordinates that are multiples of 2^32, shuffled targets,
   and a million applications in one ballot. None took 3 seconds. The most memory was 1.4 GB, where
   each application also had a company of its own, against README.md's 1.1 GB.
+
+## 2027-01-09, a second look, at 9f847e3
+I found no new bug. The code hasn't changed, so the bug and the four questions above still stand.
+
+### For the owner to decide
+I ran each of these.
+1. **In the library, withdrawing a target can reorder the others.** `targets` is a ranking, but its
+   type is a `Set`, and README.md doesn't warn of that. The minimum is 1 and the maximum 2, and Acme
+   files (0,0) to (5,0) with the targets (2,0) (0,0) (5,0). If the caller drops (2,0) by `retain`,
+   Acme gets (0,0) (1,0). If by `swap_remove`, the last target becomes the first, and Acme gets
+   (4,0) (5,0). The two releases are equal by `==`, so a caller who compares them sees no change.
+2. **A company's own grant can split its next application.** The minimum is 2 and the maximum 6.
+   Acme is granted (2,0) (3,0), and then files (0,0) to (5,0) without accepting part. That's refused
+   as in 2 pieces, and Boreal, filing later, gets (0,0) (1,0). Yet Acme would have held one row of 6.
+   NOTES.md allows it, as a company's applications compete like anyone else's.
+3. **Adjoining filings get round the maximum.** With a maximum of 4, Acme files (0,0) to (3,0) and
+   (4,0) to (7,0) at once, and gets all 8 ahead of Boreal. Only the holding limit stops that.
+4. **More names that can mislead,** to go with the bug and question 4 above:
+   - `Soci\u00e9t\u00e9` and `Socie\u0301te\u0301` are one name in two Unicode forms, which can arise
+     by accident. If the terms list both, each has its own holding limit, and both print as `Société`.
+   - A company named `Acme's E7, which won the ballot, and then by Boreal` isn't quoted. A rival is
+     told `taken by Acme's E7, which won the ballot, and then by Boreal's E1, which was filed earlier`.
+   - U+303F, U+FFFC and U+16FE4 aren't quoted either, and a font may draw them blank.
+5. **README.md's sample doesn't show how to read a `Problem`.** Left uncaught, as it is there, a
+   repeated id prints `error: Problem` and a trace, but neither the fault nor the id.
+   `problem.message()` gives both, and README.md never mentions it.
+
+### What I tried
+- The tickets' promises of unchanged output, against builds of the old commits: 5,000 drawn releases
+  with at most one target (3b00e89), and 3,000 with no partial grants (245da0f). The report and the
+  JSON matched byte for byte. The last ticket's six cases are right too.
+- On 5,000 more, the whole report against one that I wrote from the JSON, and the same release listed
+  in another order. With their ballots thinned, 2,655 rightly stopped, and the other 2,345 kept their
+  awards. In 4,934 that I then spoiled in up to four ways, the fault reported was NOTES.md's first.
+- The order of 200,000 times from the years 1 to 9999, with any offset and fractions of up to 25
+  digits. Every Unicode character in an id and a company, all of which came back intact in the JSON.
+- 15 more shapes of up to a million blocks, as a report and as JSON, among them a million excluded,
+  a thousand rivals for the same ground, and 250,000 ballots. None took 2 seconds or 1 GB.
+- Odd arguments and file names, non-blocking pipes, an output file that hits its size limit, and
+  misshapen blocks and fields. From another project, matching on cuts and fates, and reading `Awards`
+  back from JSON.
