@@ -5,7 +5,7 @@ import ./grid { shown_block }
 import ./release { Application, Company, Release, Terms }
 import ./report
 import ./samples { drawn, filed, written }
-import ./verdict { OverHoldingLimit, Refusal, Split, TooLarge }
+import ./verdict { OverHoldingLimit, Refusal, Split, TooLarge, TooSmall }
 
 // Acme's E1, which accepts part.
 fn e1(blocks: Set<grid.Block>, targets: Str = "") -> Application {
@@ -191,4 +191,23 @@ test "a grant stays in one piece, though that frees a target" {
   result = awarded([e1(drawn("######"), "(0,0) (5,0)")], max_blocks: 3)
   expect_grant(result, "E1", "(0,0) (1,0) (2,0)", [too_large(6, 3)])
   expect report.text_of(result).lines()[6..] == ["    freed, and still vacant: (3,0) (4,0) (5,0)"]
+}
+
+// Acme files a row of six for a maximum of four, and the next day Boreal files the last two.
+fn row_with_a_rival(targets: Str) -> Awards {
+  e2 = Application { ..filed("E2", 86_400_000_000_000, "....##"), company: "Boreal" }
+  awarded([e1(drawn("######"), targets), e2], max_blocks: 4)
+}
+
+test "a rival doesn't get a second target that the grant has room for" {
+  result = row_with_a_rival("(2,0) (5,0)")
+  expect_grant(result, "E1", "(2,0) (3,0) (4,0) (5,0)", [too_large(6, 4)])
+  expect result.notices["Boreal"][0].refusal == :nothing_left
+}
+
+test "listing a third target doesn't cost the second" {
+  result = row_with_a_rival(each("(2,0) (4,0)", "(2,0) (4,0) (0,0)"))
+  expect_grant(result, "E1", "(1,0) (2,0) (3,0) (4,0)", [too_large(6, 4)])
+  expect result.notices["Boreal"][0].refusal
+    == :too_small(TooSmall { blocks_left: 1, min_blocks: 2 })
 }
