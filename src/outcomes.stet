@@ -133,7 +133,9 @@ spec fn is_fitted(
       trims.size == 1
         and is_the_limit(trims[0], terms, piece.size, held, holding_limit)
         and any start in granted {
-          choice.is_start(start, piece, targets) and trim.is_right(granted, start, piece, targets)
+          choice.is_start(start, piece, targets)
+            and trim.is_right(granted, start, piece, targets)
+            and trim.spares_second(granted, start, piece, targets)
         }
     }
 }

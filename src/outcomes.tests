@@ -1,3 +1,4 @@
+import random
 import ./samples { drawn, filed, terms_with, written }
 import ./verdict { Split, TooSmall }
 
@@ -48,4 +49,46 @@ test "the holding limit is the reason for a trim only if the room is less than t
   expect judge("#####", held: each(0, 6)) == Outcome { granted: drawn("####"), cuts: [too_large] }
   expect judge("#####", held: 7) == Outcome { granted: drawn("###"), cuts: [over_limit(5, 7)] }
   expect judge("###", 8, "(2,0)") == Outcome { granted: drawn(".##"), cuts: [over_limit(3, 8)] }
+}
+
+// Tries every selection of the ground, and returns those that are one piece of at most this size.
+fn connected_parts(ground: [Block], most: Size) -> List<Set<Block>> {
+  var parts = List<Set<Block>>()
+  for picks in 0..(1 << ground.size) {
+    var blocks = Set<Block>()
+    for at, block in ground {
+      if ((picks >> at) & 1) == 1 { blocks.add(block) }
+    }
+
+    if blocks.size <= most and grid.pieces(blocks).size == 1 { parts.push(blocks) }
+  }
+
+  parts
+}
+
+test "the second target is kept whenever some lawful grant could hold the first two" (seed: u32) {
+  var rng = random.new(seed)
+  var ground = drawn(each("####/####/####", "######/######")).keys().filter(_ => rng.below(6) > 0)
+  rng.shuffle(edit ground)
+  targets = Set.of(ground.first_items(2 + rng.below(5)))
+  rng.shuffle(edit ground)
+  blocks = Set.of(ground)
+  application = Application { ..filed("A1", 0, ""), blocks, accept_part: true, targets }
+  terms = terms_with(max_blocks: 1 + rng.below(8))
+  room = 1 + rng.below(12)
+  granted = outcome_for(terms, application, blocks, 0, room).granted
+
+  piece = grid.pieces(blocks).first_where(each => each.has_any(granted)) else {
+    expect blocks.is_empty()
+    return
+  }
+
+  allowance = min(terms.max_blocks, room)
+  expect granted.size == min(piece.size, allowance) and grid.pieces(granted).size == 1
+
+  wanted = targets.keys().filter(block => piece.has(block))
+  expect granted.has(wanted[0])
+  first_two = Set.of(wanted.first_items(2))
+  expect granted.has_all(first_two)
+    == connected_parts(ground, allowance).any(lawful => lawful.has_all(first_two))
 }

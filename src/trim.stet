@@ -78,6 +78,39 @@ spec fn is_grown(order: [Block], start: Block, piece: Set<Block>, targets: Set<B
   every at, block in order { is_next(block, order[..at], start, piece, targets) }
 }
 
+// Of the piece's targets, only the start is more wanted than this one.
+spec fn is_second(block: Block, start: Block, piece: Set<Block>, targets: Set<Block>) -> Bool {
+  block != start and targets.has(block) and every other in piece {
+    other == start or not grid.comes_before(targets, other, block)
+  }
+}
+
+// Some connected part of the piece has both blocks, and no more than `count` in all.
+spec fn can_hold_both(a: Block, b: Block, piece: Set<Block>, count: Int) -> Bool {
+  any blocks: Set<Block> {
+    blocks.has(a)
+      and blocks.has(b)
+      and piece.has_all(blocks)
+      and is_connected(blocks)
+      and blocks.size <= count
+  }
+}
+
+// The second most wanted target isn't given up if any grant of this size could have held it too.
+pub spec fn spares_second(
+  kept: Set<Block>,
+  start: Block,
+  piece: Set<Block>,
+  targets: Set<Block>,
+) -> Bool {
+  opaque
+  every block in piece {
+    if is_second(block, start, piece, targets) and can_hold_both(start, block, piece, kept.size) {
+      kept.has(block)
+    }
+  }
+}
+
 // These are the blocks that the rules give, for a trim to this size. They grew from the start. With
 // one target or none they're the nearest, and if the best blocks are connected they're just those.
 pub spec fn is_right(
@@ -107,6 +140,7 @@ pub fn trimmed(piece: Set<Block>, start: Block, targets: Set<Block>, count: Size
   claim result.size == count and result.has(start) and is_connected(result)
   claim grid.is_in_order_of(result.keys(), piece)
   claim is_right(result, start, piece, targets)
+  claim spares_second(result, start, piece, targets)
   claim terminates
 
   fill = nearest(piece, start, count)
