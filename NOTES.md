@@ -1,12 +1,7 @@
 # Notes
 
 ## Open questions about the spec
-1. What should a trim keep when its targets and the fill wouldn't be one piece? Take (0,0) to (5,0),
-   with the targets (0,0) (5,0) and a maximum of 3. Keeping the targets first gives (0,0) (1,0)
-   (5,0), which SPEC.md and rule 3 forbid. For now rule 3 wins on just those inputs, as step 5 below
-   says, and the grant is (0,0) (1,0) (2,0). No corridor is built toward a target, even where one
-   would fit: with the targets (2,0) (5,0) and a maximum of 4, the grant is (0,0) to (3,0), and not
-   (2,0) to (5,0). Should one be? That would need a rule for which corridor to take.
+None.
 
 ## Rules that must always hold
 1. No block is granted twice.
@@ -27,7 +22,8 @@
 12. An application that accepts part is refused only if no lawful grant can be made from its
     remainder. Otherwise it gets as many blocks of its chosen piece as the limits allow.
 13. Every block that a partial grant gives up has a true recorded reason.
-14. A trimmed grant has exactly its allowance of blocks, and has its piece's most wanted target.
+14. A trimmed grant has exactly its allowance of blocks. It has its piece's most wanted target, and
+    the second most wanted too whenever one lawful grant could hold both.
 15. With at most one target, a trim keeps just the blocks that are nearest to its start.
 
 ## Other rules
@@ -45,9 +41,14 @@
      start is its most wanted target, or else its block that's listed first. Its targets rank first,
      most wanted first. Its other blocks follow, by fewest steps from the start within the piece,
      and among equally near ones as they're listed. The trim keeps the blocks that rank best.
-  5. If those wouldn't be one connected piece, the grant grows from the start instead, a block at a
-     time. It always takes the best ranked block that shares a side with what it has so far. So a
-     target that it never reaches is given up, even if a less wanted one is kept.
+  5. If those wouldn't be one connected piece, it keeps the start instead. Then it takes the piece's
+     other targets in turn, most wanted first, skipping any already kept, and keeps each with its
+     route. A route begins at the target, and ends at its first block that shares a side with what's
+     kept. Each step goes to a neighbor in the piece that's one step nearer to the start, and of
+     several, to the best ranked.
+  6. The first route that doesn't fit in what's left of the allowance is dropped whole, and no later
+     route is tried. What's kept then grows to the allowance, each time by the best ranked block
+     that shares a side with it. No better grant is searched for.
 - A target that's excluded, already granted or outside the chosen piece is passed over, and uses none
   of the allowance.
 - A partial grant's notice has cuts and no refusal. First is `split`, with all of the remainder's
@@ -70,7 +71,9 @@
 - If several reasons apply, the first of these is recorded: nothing left, split, too small, too
   large, over the holding limit.
 - A refusal is final, and uses up none of the company's holding limit.
-- A company's own applications compete with each other like anyone else's.
+- A company's own applications compete with each other like anyone else's, so its own grant can split
+  its next application.
+- The maximum applies to each grant separately, even where a company's grants adjoin.
 - Filings are simultaneous only if their times agree to the nanosecond, in whatever time zone. Finer
   digits are dropped. A file with a time in a leap second (23:59:60) is refused.
 - Ids and company names are matched exactly, including their case, and have no length limit.

@@ -134,6 +134,13 @@ fn model_refusal(terms: Terms, company: Text, left: [Block], held: Size) -> Refu
   :over_holding_limit(OverHoldingLimit { blocks_left, held, holding_limit })
 }
 
+fn model_route(from: Block, kept: [Block], ranked: [Block], steps: Map<Block, Int>) -> List<Block> {
+  var route: List<Block> = [from]
+  if kept.any(block => are_beside(from, block)) { return route }
+  next = ranked.first_where(block => are_beside(from, block) and steps[block] == steps[from] - 1)
+  route + model_route(next else panic("the piece is connected"), kept, ranked, steps)
+}
+
 // Each block is a step further than the nearest beside it, until the distances have settled.
 fn model_trim(piece: [Block], start: Block, targets: [Block], allowance: Size) -> List<Block> {
   var steps = Map.of(piece, block => (block, if block == start { 0 } else { piece.size }))
@@ -151,6 +158,13 @@ fn model_trim(piece: [Block], start: Block, targets: [Block], allowance: Size) -
   var kept = copy ranked[..allowance]
   if model_pieces(kept).size > 1 {
     kept = [start]
+    for target in targets.filter(block => piece.has(block)) {
+      if kept.has(target) { continue }
+      route = model_route(target, kept, ranked, steps)
+      if route.size > allowance - kept.size { break }
+      kept.append(route)
+    }
+
     while kept.size < allowance {
       next = ranked.first_where(a => not kept.has(a) and kept.any(b => are_beside(a, b)))
       kept.push(next else panic("the piece is connected"))
@@ -262,7 +276,7 @@ test "matches the model, however the applications are listed" (world: World) {
 
 // The 4 by 3 map has little room for winding pieces, or for several that are large enough.
 test "matches the model on ragged ground, where everyone accepts part" (seed: u32) {
-  most_targets = each(3, 36)
+  most_targets = each(3, 8, 36)
   var rng = random.new(seed), queue = List<Application>()
   for day, id in ["A1", "B1", "A2", "B2"] {
     var blocks = samples.drawn("######/".repeat(6)).keys().filter(_ => rng.below(3) > 0)

@@ -111,7 +111,7 @@ pub fn Block.neighbors(self) -> List<Block> {
 }
 
 // Returns all of the ground that can be reached from `start` without leaving it.
-fn piece_around(ground: Set<Block>, start: Block) -> Set<Block> {
+pub fn piece_around(ground: Set<Block>, start: Block) -> Set<Block> {
   proved require ground.has(start)
   claim result.has(start) and is_piece_of(result, ground)
   claim terminates

@@ -186,7 +186,7 @@ test "the fill is measured from the most wanted target alone" {
   expect_grant(result, "E1", "(1,0) (2,0) (3,0) (4,0) (5,0)", [too_large(9, 5)])
 }
 
-// This case isn't the owner's. See the open question in NOTES.md.
+// This case isn't the owner's.
 test "a grant stays in one piece, though that frees a target" {
   result = awarded([e1(drawn("######"), "(0,0) (5,0)")], max_blocks: 3)
   expect_grant(result, "E1", "(0,0) (1,0) (2,0)", [too_large(6, 3)])
@@ -210,4 +210,24 @@ test "listing a third target doesn't cost the second" {
   expect_grant(result, "E1", "(1,0) (2,0) (3,0) (4,0)", [too_large(6, 4)])
   expect result.notices["Boreal"][0].refusal
     == :too_small(TooSmall { blocks_left: 1, min_blocks: 2 })
+}
+
+test "after a route that doesn't fit, the grant only grows" {
+  result = awarded([e1(drawn("#########"), "(3,0) (8,0) (0,0)")], max_blocks: 4)
+  expect_grant(result, "E1", "(1,0) (2,0) (3,0) (4,0)", [too_large(9, 4)])
+}
+
+test "a route steps to the best ranked of the nearer blocks" {
+  square = drawn("###/###/###")
+  as_listed = awarded([e1(square, "(0,0) (2,2)")], max_blocks: 5)
+  expect_grant(as_listed, "E1", "(0,0) (1,0) (2,0) (2,1) (2,2)", [too_large(9, 5)])
+  by_a_target = awarded([e1(square, "(0,0) (2,2) (1,1)")], max_blocks: 5)
+  expect_grant(by_a_target, "E1", "(0,0) (1,0) (1,1) (2,1) (2,2)", [too_large(9, 5)])
+}
+
+test "a route ends as soon as it touches what's kept" {
+  application = e1(drawn("###/###/###/###"), "(0,0) (0,3) (1,3)")
+  acme = Company { holding_limit: 50, already_held: 44 }
+  result = awarded([application], max_blocks: 20, acme: acme)
+  expect_grant(result, "E1", "(0,0) (1,0) (0,1) (0,2) (0,3) (1,3)", [over_limit(12, 44, 50)])
 }

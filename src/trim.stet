@@ -1,5 +1,5 @@
 // Trims a piece of ground down to its targets, and the blocks that are nearest to one of them.
-part proofs/trim
+part routes, proofs/trim
 
 import ./choice
 import ./grid { Block, is_connected, touches }
@@ -132,8 +132,8 @@ pub spec fn is_right(
 }
 
 // Returns `count` of the piece's blocks, in its order. Targets rank first, and then the blocks that
-// are nearest to `start`. The grant grows from there by the best block that touches it, so it's
-// always connected, and it's just the best blocks whenever those are.
+// are nearest to `start`. If the best blocks aren't one piece, routes join the targets to the start
+// while they fit, and the grant grows from there.
 pub fn trimmed(piece: Set<Block>, start: Block, targets: Set<Block>, count: Size) -> Set<Block> {
   proved require is_connected(piece), choice.is_start(start, piece, targets)
   proved require 1 <= count <= piece.size
@@ -146,24 +146,62 @@ pub fn trimmed(piece: Set<Block>, start: Block, targets: Set<Block>, count: Size
   fill = nearest(piece, start, count)
   proof if targets.size <= 1 { nearest_is_grown(fill, start, piece, targets) }
 
-  // With no other target to look for, growing would only copy the fill.
-  kept = if targets.size <= 1 { fill } else { grown(piece, start, targets, fill) }
+  // With no other target to look for, the fill is just the best blocks.
+  kept = if targets.size <= 1 { fill } else { around_targets(piece, start, targets, fill) }
   ordered = grid.reordered(kept, piece)
   proof stays_connected(kept, ordered)
   proof growth_is_right(kept, ordered, start, piece, targets)
   ordered
 }
 
-// Returns as many blocks as `fill` has, in the order that they're taken. Each is the most wanted
-// target that touches those before it, or else the next of `fill`.
-fn grown(piece: Set<Block>, start: Block, targets: Set<Block>, fill: Set<Block>) -> Set<Block> {
+// Returns as many blocks as `fill` has, in the order that they're taken.
+fn around_targets(
+  piece: Set<Block>,
+  start: Block,
+  targets: Set<Block>,
+  fill: Set<Block>,
+) -> Set<Block> {
+  best = best_ranked(piece, targets, fill)
+  if grid.piece_around(best, start).has_all(best) { return best }
+  grown(routed(piece, start, targets, fill.size), piece, start, targets, fill)
+}
+
+// Returns as many blocks as `fill` has: the piece's targets, and then the first of `fill`.
+fn best_ranked(piece: Set<Block>, targets: Set<Block>, fill: Set<Block>) -> Set<Block> {
+  var best = Set<Block>()
+  for target in targets {
+    if best.size == fill.size { return best }
+    if piece.has(target) { best.add(target) }
+  }
+
+  for block in fill {
+    if best.size == fill.size { return best }
+    best.add(block)
+  }
+
+  best
+}
+
+// Adds blocks to the core until it has as many as `fill`. Each is the most wanted target that
+// touches those before it, or else the next of `fill`.
+fn grown(
+  take core: Set<Block>,
+  piece: Set<Block>,
+  start: Block,
+  targets: Set<Block>,
+  fill: Set<Block>,
+) -> Set<Block> {
   proved require piece.has(start), piece.has_all(fill), is_nearest_first(fill, start, piece)
   claim result.size == fill.size and piece.has_all(result) and is_connected(result)
   claim is_grown(result.keys(), start, piece, targets)
   claim terminates
 
   // `in_reach` has the places in `targets` of those that touch what's kept.
-  var kept = Set<Block>(), in_reach = Heap<Int>(), filled = 0
+  var kept = core, in_reach = Heap<Int>(), filled = 0
+  for block in kept {
+    add_targets_around(edit in_reach, block, kept, piece, targets)
+  }
+
   while kept.size < fill.size {
     decreases (fill.size - kept.size, in_reach.size + fill.size - filled)
     invariant 0 <= filled <= fill.size and kept.size <= fill.size
