@@ -83,10 +83,16 @@ report_on 'part = aim = 1; stride = 381967; apply(0, 1000, 1000)' 6 999999
 expect_lines 1 'granted 999999 blocks'
 expect_lines 1 'freed, and still vacant: (966,381)'
 
-# A row whose most wanted targets are scattered along it, so nearly all of them would be cut off.
+# A row whose most wanted targets are scattered along it, so the routes are very long.
 report_on 'part = aim = 1; stride = 381967; apply(0, 1000000, 1)' 6 500000
 expect_lines 1 'granted 500000 blocks'
 expect_lines 1 'E0 to C0: (500000,0) (500001,0) '
+
+# Scattered targets for half of the map, so that very many routes are needed. The first two are far
+# apart, and both are kept.
+report_on 'part = aim = 1; stride = 381967; apply(0, 1000, 1000)' 6 500000
+expect_lines 1 'granted 500000 blocks'
+grep -F 'E0 to C0: ' out | grep -F '(999,999)' | grep -qF '(32,618)'
 
 # A single row, in which each block is a step further than the one before.
 report_on 'part = 1; apply(0, 1000000, 1)' 6 999999
