@@ -1,5 +1,5 @@
 // Trims a piece of ground down to its targets, and the blocks that are nearest to one of them.
-part routes, proofs/trim
+part routes, proofs/routes, proofs/trim
 
 import ./choice
 import ./grid { Block, is_connected, touches }
@@ -60,7 +60,7 @@ spec fn borders(block: Block, ground: [Block]) -> Bool {
   not ground.has(block) and any other in ground { touches(other, block) }
 }
 
-// The block is the start if nothing is kept yet, and otherwise the best that borders what is.
+// The block is the best that borders what's kept.
 spec fn is_next(
   block: Block,
   kept: [Block],
@@ -68,14 +68,52 @@ spec fn is_next(
   piece: Set<Block>,
   targets: Set<Block>,
 ) -> Bool {
-  if kept.size == 0 { return block == start }
   piece.has(block) and borders(block, kept) and every other in piece {
     if other != block and borders(other, kept) { outranks(block, other, start, piece, targets) }
   }
 }
 
-spec fn is_grown(order: [Block], start: Block, piece: Set<Block>, targets: Set<Block>) -> Bool {
-  every at, block in order { is_next(block, order[..at], start, piece, targets) }
+// Each block after the first `from` is the best that borders those before it.
+spec fn is_grown(
+  order: [Block],
+  from: Int,
+  start: Block,
+  piece: Set<Block>,
+  targets: Set<Block>,
+) -> Bool {
+  every at, block in order {
+    at < from or is_next(block, order[..at], start, piece, targets)
+  }
+}
+
+// The blocks are the start and the routes that fit, and then what grew from those.
+spec fn is_routed_and_grown(
+  order: Set<Block>,
+  start: Block,
+  piece: Set<Block>,
+  targets: Set<Block>,
+) -> Bool {
+  any from in 1..=order.size {
+    is_routed(order.keys()[..from], order.size, start, piece, targets)
+      and is_grown(order.keys(), from, start, piece, targets)
+  }
+}
+
+// If the best blocks are one piece, these are just those. Otherwise they're routed and grown.
+spec fn follows_targets(
+  kept: Set<Block>,
+  start: Block,
+  piece: Set<Block>,
+  targets: Set<Block>,
+) -> Bool {
+  (every best: Set<Block> {
+    if best.size == kept.size and are_best(best, start, piece, targets) and is_connected(best) {
+      best == kept
+    }
+  })
+    and (are_best(kept, start, piece, targets) or any order: Set<Block> {
+      order == kept and is_routed_and_grown(order, start, piece, targets)
+    })
 }
 
 // Of the piece's targets, only the start is more wanted than this one.
@@ -111,8 +149,7 @@ pub spec fn spares_second(
   }
 }
 
-// These are the blocks that the rules give, for a trim to this size. They grew from the start. With
-// one target or none they're the nearest, and if the best blocks are connected they're just those.
+// These are the blocks that the rules give, for a trim to this size.
 pub spec fn is_right(
   kept: Set<Block>,
   start: Block,
@@ -120,15 +157,8 @@ pub spec fn is_right(
   targets: Set<Block>,
 ) -> Bool {
   opaque
-  (any grown: Set<Block> {
-    grown == kept and is_grown(grown.keys(), start, piece, targets)
-  })
-    and (if targets.size <= 1 { are_nearest(kept, start, piece) })
-    and every best: Set<Block> {
-      if best.size == kept.size and are_best(best, start, piece, targets) and is_connected(best) {
-        best == kept
-      }
-    }
+  follows_targets(kept, start, piece, targets)
+    and if targets.size <= 1 { are_nearest(kept, start, piece) }
 }
 
 // Returns `count` of the piece's blocks, in its order. Targets rank first, and then the blocks that
@@ -144,13 +174,16 @@ pub fn trimmed(piece: Set<Block>, start: Block, targets: Set<Block>, count: Size
   claim terminates
 
   fill = nearest(piece, start, count)
-  proof if targets.size <= 1 { nearest_is_grown(fill, start, piece, targets) }
+  proof if targets.size <= 1 {
+    nearest_are_best(fill, start, piece, targets)
+    best_follow_targets(fill, start, piece, targets)
+  }
 
   // With no other target to look for, the fill is just the best blocks.
   kept = if targets.size <= 1 { fill } else { around_targets(piece, start, targets, fill) }
   ordered = grid.reordered(kept, piece)
   proof stays_connected(kept, ordered)
-  proof growth_is_right(kept, ordered, start, piece, targets)
+  proof is_right_in_any_order(kept, ordered, start, piece, targets)
   ordered
 }
 
@@ -161,24 +194,65 @@ fn around_targets(
   targets: Set<Block>,
   fill: Set<Block>,
 ) -> Set<Block> {
-  best = best_ranked(piece, targets, fill)
-  if grid.piece_around(best, start).has_all(best) { return best }
-  grown(routed(piece, start, targets, fill.size), piece, start, targets, fill)
+  proved require is_connected(piece), choice.is_start(start, piece, targets)
+  proved require fill.has(start), piece.has_all(fill), is_nearest_first(fill, start, piece)
+  claim result.size == fill.size and result.has(start)
+  claim piece.has_all(result) and is_connected(result)
+  claim follows_targets(result, start, piece, targets)
+  claim spares_second(result, start, piece, targets)
+  claim terminates
+
+  best = best_ranked(piece, start, targets, fill)
+  proof best_has_start(best, start, piece, targets)
+  if grid.piece_around(best, start).has_all(best) {
+    prove is_connected(best)
+    proof best_follow_targets(best, start, piece, targets)
+    return best
+  }
+
+  prove not is_connected(best)
+  core = routed(piece, start, targets, fill.size)
+  spec routes = core
+  kept = grown(core, piece, start, targets, fill)
+  prove kept.has_all(routes)
+  prove is_routed_and_grown(kept, start, piece, targets)
+  proof routes_follow_targets(kept, best, start, piece, targets)
+  kept
 }
 
 // Returns as many blocks as `fill` has: the piece's targets, and then the first of `fill`.
-fn best_ranked(piece: Set<Block>, targets: Set<Block>, fill: Set<Block>) -> Set<Block> {
+fn best_ranked(
+  piece: Set<Block>,
+  start: Block,
+  targets: Set<Block>,
+  fill: Set<Block>,
+) -> Set<Block> {
+  proved require piece.has_all(fill), is_nearest_first(fill, start, piece)
+  claim result.size == fill.size and are_best(result, start, piece, targets)
+
   var best = Set<Block>()
-  for target in targets {
+  for place, target in targets.keys() {
+    invariant best.size <= fill.size
+    invariant every block: Block {
+      best.has(block) == (piece.has(block) and targets.keys()[..place].has(block))
+    }
+
     if best.size == fill.size { return best }
     if piece.has(target) { best.add(target) }
   }
 
-  for block in fill {
-    if best.size == fill.size { return best }
+  for at, block in fill.keys() {
+    invariant best.size <= fill.size
+    invariant every other: Block {
+      best.has(other) == (piece.has(other) and targets.has(other) or fill.keys()[..at].has(other))
+    }
+
+    if best.size == fill.size { break }
     best.add(block)
   }
 
+  proof if best.has_all(fill) { pigeonhole(fill.keys(), block => block, best.keys()) }
+  proof nearer_than_the_rest(fill, start, piece)
   best
 }
 
@@ -191,14 +265,27 @@ fn grown(
   targets: Set<Block>,
   fill: Set<Block>,
 ) -> Set<Block> {
-  proved require piece.has(start), piece.has_all(fill), is_nearest_first(fill, start, piece)
+  proved require core.has(start), piece.has_all(core), is_connected(core), core.size <= fill.size
+  proved require piece.has_all(fill), is_nearest_first(fill, start, piece)
   claim result.size == fill.size and piece.has_all(result) and is_connected(result)
-  claim is_grown(result.keys(), start, piece, targets)
+  claim result.keys()[..(old core).size] == (old core).keys()
+  claim is_grown(result.keys(), (old core).size, start, piece, targets)
   claim terminates
 
   // `in_reach` has the places in `targets` of those that touch what's kept.
+  spec first = core
   var kept = core, in_reach = Heap<Int>(), filled = 0
-  for block in kept {
+  for at, block in kept.keys() {
+    invariant is_heap(in_reach.items(), is_more_wanted)
+    invariant are_in_reach(in_reach.items(), kept, piece, targets)
+    invariant every place, target in targets.keys() {
+      if piece.has(target)
+          and not kept.has(target)
+          and any other in kept.keys()[..at] { touches(other, target) } {
+        in_reach.items().has(place)
+      }
+    }
+
     add_targets_around(edit in_reach, block, kept, piece, targets)
   }
 
@@ -207,7 +294,10 @@ fn grown(
     invariant 0 <= filled <= fill.size and kept.size <= fill.size
     invariant every done in fill.keys()[..filled] { kept.has(done) }
     invariant piece.has_all(kept) and is_connected(kept)
-    invariant is_grown(kept.keys(), start, piece, targets)
+    invariant kept.has(start)
+      and first.size <= kept.size
+      and kept.keys()[..first.size] == first.keys()
+    invariant is_grown(kept.keys(), first.size, start, piece, targets)
     invariant is_heap(in_reach.items(), is_more_wanted)
     invariant are_in_reach(in_reach.items(), kept, piece, targets)
     invariant has_all_in_reach(in_reach.items(), kept, piece, targets)
@@ -228,7 +318,7 @@ fn grown(
     prove kept.has(block) or is_next(block, kept.keys(), start, piece, targets)
     if not kept.add(block) { continue }
     prove kept.keys() == inner.keys() + [block]
-    proof grows_by_one(inner, block, kept, start, piece, targets)
+    proof grows_by_one(inner, block, kept, first.size, start, piece, targets)
     add_targets_around(edit in_reach, block, kept, piece, targets)
     prove are_in_reach(in_reach.items(), kept, piece, targets)
     prove has_all_in_reach(in_reach.items(), kept, piece, targets)

@@ -112,10 +112,27 @@ proof fn stays_nearest_first(
   }
 }
 
-proof fn nearest_is_grown(order: Set<Block>, start: Block, piece: Set<Block>, targets: Set<Block>) {
-  require is_nearest_first(order, start, piece), piece.has_all(order)
+proof fn nearer_than_the_rest(order: Set<Block>, start: Block, piece: Set<Block>) {
+  require is_nearest_first(order, start, piece)
+  claim every at, block in order.keys() {
+    every other in piece {
+      other == block or order.keys()[..at].has(other) or is_nearer(block, other, start, piece)
+    }
+  }
+
+  prove every other in piece { other == start or is_nearer(start, other, start, piece) } by {
+    spec no_steps: Size = 0
+    prove is_within(no_steps, start, start, piece)
+  }
+}
+
+proof fn nearest_are_best(order: Set<Block>, start: Block, piece: Set<Block>, targets: Set<Block>) {
+  require is_nearest_first(order, start, piece), piece.has_all(order), order.has(start)
   require targets.size <= 1, choice.is_start(start, piece, targets)
-  claim is_grown(order.keys(), start, piece, targets)
+  claim are_best(order, start, piece, targets)
+
+  nearer_than_the_rest(order, start, piece)
+  prove every block in piece { block == start or not targets.has(block) }
 }
 
 // Each place is that of a target in the piece which touches what's kept.
@@ -168,26 +185,25 @@ proof fn fill_is_next(
 ) {
   require 0 <= at < fill.size, piece.has_all(fill), is_nearest_first(fill, start, piece)
   require every done in fill.keys()[..at] { kept.has(done) }
-  require is_grown(kept.keys(), start, piece, targets), has_all_in_reach([], kept, piece, targets)
+  require kept.has(start), has_all_in_reach([], kept, piece, targets)
   claim kept.has(fill.key_at(at)) or is_next(fill.key_at(at), kept.keys(), start, piece, targets)
-
-  prove if kept.size > 0 { kept.keys()[0] == start }
 }
 
 proof fn grows_by_one(
   inner: Set<Block>,
   block: Block,
   outer: Set<Block>,
+  from: Int,
   start: Block,
   piece: Set<Block>,
   targets: Set<Block>,
 ) {
-  require is_grown(inner.keys(), start, piece, targets), is_connected(inner)
+  require is_grown(inner.keys(), from, start, piece, targets), is_connected(inner)
   require is_next(block, inner.keys(), start, piece, targets),
     outer.keys() == inner.keys() + [block]
-  claim is_grown(outer.keys(), start, piece, targets) and is_connected(outer)
+  claim is_grown(outer.keys(), from, start, piece, targets) and is_connected(outer)
 
-  if inner.size > 0 { stays_connected(inner, outer) }
+  stays_connected(inner, outer)
 }
 
 proof fn stays_within(steps: Int, more: Int, block: Block, start: Block, piece: Set<Block>) {
@@ -211,89 +227,107 @@ proof fn ranks_never_tie(a: Block, b: Block, start: Block, piece: Set<Block>, ta
   }
 }
 
-// While some of the best blocks are missing, one of them borders what's kept, and it outranks any
-// block that isn't among them.
-proof fn takes_only_the_best(
-  order: Set<Block>,
-  count: Int,
+proof fn best_has_start(best: Set<Block>, start: Block, piece: Set<Block>, targets: Set<Block>) {
+  require best.size > 0,
+    are_best(best, start, piece, targets),
+    choice.is_start(start, piece, targets)
+  claim best.has(start)
+
+  spec other = best.key_at(0)
+  prove is_within(0, start, start, piece)
+  prove other == start or outranks(start, other, start, piece, targets)
+  ranks_never_tie(start, other, start, piece, targets)
+}
+
+// For each size, just one selection of the piece's blocks is the best.
+proof fn best_are_unique(
+  one: Set<Block>,
+  other: Set<Block>,
+  start: Block,
+  piece: Set<Block>,
+  targets: Set<Block>,
+) {
+  require one.size == other.size
+  require are_best(one, start, piece, targets), are_best(other, start, piece, targets)
+  claim one == other
+
+  prove every a in one {
+    every b in other { other.has(a) or one.has(b) }
+  } by {
+    ranks_never_tie(a, b, start, piece, targets)
+  }
+
+  if one.has_all(other) {
+    pigeonhole(other.keys(), block => block, one.keys())
+  } else {
+    pigeonhole(one.keys(), block => block, other.keys())
+  }
+}
+
+proof fn best_follow_targets(
+  kept: Set<Block>,
+  start: Block,
+  piece: Set<Block>,
+  targets: Set<Block>,
+) {
+  require are_best(kept, start, piece, targets)
+  claim follows_targets(kept, start, piece, targets)
+  claim spares_second(kept, start, piece, targets)
+
+  prove every best: Set<Block> {
+    if best.size == kept.size and are_best(best, start, piece, targets) { best == kept }
+  } by {
+    best_are_unique(best, kept, start, piece, targets)
+  }
+
+  prove if kept.size >= 2 { kept.key_at(0) != start or kept.key_at(1) != start }
+  prove if kept.size >= 2 {
+    any block in kept { block != start }
+  }
+
+  prove every block in piece {
+    if block != start and can_hold_both(start, block, piece, kept.size) { kept.size >= 2 }
+  }
+}
+
+proof fn routes_follow_targets(
+  kept: Set<Block>,
   best: Set<Block>,
   start: Block,
   piece: Set<Block>,
   targets: Set<Block>,
 ) {
-  require 0 <= count <= order.size == best.size, choice.is_start(start, piece, targets)
-  require is_grown(order.keys(), start, piece, targets)
-  require are_best(best, start, piece, targets), is_connected(best)
-  claim every block in order.keys()[..count] { best.has(block) }
-  decreases count
+  require best.size == kept.size, are_best(best, start, piece, targets), not is_connected(best)
+  require is_routed_and_grown(kept, start, piece, targets)
+  claim follows_targets(kept, start, piece, targets)
 
-  if count == 0 { return }
-  takes_only_the_best(order, count - 1, best, start, piece, targets)
-  spec kept = order.keys()[..count - 1]
-  spec block = order.keys()[count - 1]
-  prove is_next(block, kept, start, piece, targets)
-  if count == 1 {
-    spec other = best.key_at(0)
-    prove is_within(0, start, start, piece)
-    prove other == start or outranks(start, other, start, piece, targets)
-    ranks_never_tie(start, other, start, piece, targets)
-  } else {
-    prove kept[0] == start
-    has_a_border(best, kept)
-    prove every other in best {
-      if borders(other, kept) { best.has(block) }
-    } by {
-      ranks_never_tie(block, other, start, piece, targets)
+  prove every other: Set<Block> {
+    if other.size == kept.size and are_best(other, start, piece, targets) {
+      not is_connected(other)
     }
+  } by {
+    best_are_unique(other, best, start, piece, targets)
+    if is_connected(other) { stays_connected(other, best) }
   }
 }
 
-spec fn those_in(ground: Set<Block>, list: [Block]) -> Set<Block> {
-  var found = ground
-  found.retain(block => list.has(block))
-  found
-}
-
-proof fn has_a_border(best: Set<Block>, kept: [Block]) {
-  require is_connected(best), 0 < kept.size < best.size, best.has(kept[0])
-  claim any other in best { borders(other, kept) }
-
-  spec side = those_in(best, kept)
-  pigeonhole(side.keys(), block => block, kept)
-  has_a_way_out(best, side, kept[0])
-}
-
-proof fn growth_is_right(
+proof fn is_right_in_any_order(
   order: Set<Block>,
   kept: Set<Block>,
   start: Block,
   piece: Set<Block>,
   targets: Set<Block>,
 ) {
-  require choice.is_start(start, piece, targets), is_grown(order.keys(), start, piece, targets)
-  require kept.size == order.size > 0, every block: Block { kept.has(block) == order.has(block) }
+  require follows_targets(order, start, piece, targets), spares_second(order, start, piece, targets)
+  require kept.size == order.size, every block: Block { kept.has(block) == order.has(block) }
   require if targets.size <= 1 { are_nearest(order, start, piece) }
-  claim kept.has(start) and is_right(kept, start, piece, targets)
+  claim is_right(kept, start, piece, targets) and spares_second(kept, start, piece, targets)
 
-  prove order.keys()[0] == start
   prove order == kept
   prove every steps: Size {
     if stops_at(steps, order, start, piece) { stops_at(steps, kept, start, piece) }
   }
 
   prove if targets.size <= 1 { are_nearest(kept, start, piece) }
-  prove every best: Set<Block> {
-    if best.size == kept.size and are_best(best, start, piece, targets) and is_connected(best) {
-      best == kept
-    }
-  } by {
-    takes_only_the_best(order, order.size, best, start, piece, targets)
-    prove order.keys()[..order.size] == order.keys()
-    prove best.has_all(order)
-    prove every block in best { order.has(block) } by {
-      if not order.has(block) {
-        pigeonhole(order.keys() + [block], each => each, best.keys())
-      }
-    }
-  }
+  prove follows_targets(kept, start, piece, targets)
 }
