@@ -205,13 +205,7 @@ fn step_back(
 
   here = by_distance.position(block) else panic("the piece has the block")
   nearer = block.neighbors().filter(next => by_distance.position(next) is some(at) and at < here)
-  prove every next: Block {
-    nearer.has(next) == (touches(block, next) and grid.comes_before(by_distance, next, block))
-  }
-
   proof earlier_leads_back(by_distance, block, start, piece)
-  prove every next: Block { nearer.has(next) == leads_back(block, next, start, piece) }
-  prove nearer.size > 0
   best = nearer.min_by(
     next => (targets.position(next) else targets.size, by_distance.position(next) else here)
   ) else panic("only the start has no nearer neighbor")

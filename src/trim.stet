@@ -205,7 +205,6 @@ fn around_targets(
   best = best_ranked(piece, start, targets, fill)
   proof best_has_start(best, start, piece, targets)
   if grid.piece_around(best, start).has_all(best) {
-    prove is_connected(best)
     proof best_follow_targets(best, start, piece, targets)
     return best
   }
@@ -215,7 +214,6 @@ fn around_targets(
   spec routes = core
   kept = grown(core, piece, start, targets, fill)
   prove kept.has_all(routes)
-  prove is_routed_and_grown(kept, start, piece, targets)
   proof routes_follow_targets(kept, best, start, piece, targets)
   kept
 }

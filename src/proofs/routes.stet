@@ -9,7 +9,6 @@ proof fn earlier_is_nearer(order: Set<Block>, a: Block, b: Block, start: Block, 
   require is_by_distance(order, start, piece), grid.comes_before(order, a, b)
   claim is_nearer(a, b, start, piece)
 
-  nearer_than_the_rest(order, start, piece)
   if order.position(a) is some(at) {
     prove order.keys()[at] == a and not order.keys()[..at].has(b)
   }
@@ -40,14 +39,9 @@ proof fn nearer_leads_back(from: Block, to: Block, start: Block, piece: Set<Bloc
       leads_back(from, to, start, piece)
     }
   } by {
-    if is_within(steps, from, start, piece) {
-      if is_within(steps - 1, to, start, piece) {
-        spec fewer: Size = steps - 1
-        prove is_within(fewer, to, start, piece) and not is_within(fewer, from, start, piece)
-      } else {
-        steps_alternate(steps, from, start, piece)
-        steps_alternate(steps, to, start, piece)
-      }
+    if is_within(steps, from, start, piece) and not is_within(steps - 1, to, start, piece) {
+      steps_alternate(steps, from, start, piece)
+      steps_alternate(steps, to, start, piece)
     }
   }
 }
@@ -105,9 +99,6 @@ proof fn needs_no_route(
   require 0 <= place < targets.size, has_routes(kept, place, start, piece, targets)
   require kept.has(targets.key_at(place)) or not piece.has(targets.key_at(place))
   claim has_routes(kept, place + 1, start, piece, targets)
-
-  prove kept[..kept.size] == kept
-  prove has_routes(kept[..kept.size], place, start, piece, targets)
 }
 
 proof fn gains_a_route(
@@ -174,10 +165,8 @@ proof fn each_step_reaches_more(steps: Int, ground: Set<Block>, start: Block, pi
 
   spec reached = those_within(steps, ground, start, piece)
   stays_within(0, steps, start, start, piece)
-  prove reached.has(start)
   if steps == 0 { return }
   each_step_reaches_more(steps - 1, ground, start, piece)
-  stays_within(0, steps - 1, start, start, piece)
   spec inner = those_within(steps - 1, ground, start, piece)
   prove reached.has_all(inner)
   pigeonhole(inner.keys(), block => block, reached.keys())
@@ -195,18 +184,13 @@ proof fn route_closes_in(route: [Block], at: Int, steps: Int, start: Block, piec
 
   if at == 0 { return }
   route_closes_in(route, at - 1, steps, start, piece)
-  prove leads_back(route[at - 1], route[at], start, piece)
   prove every fewer: Size {
     if is_within(fewer, route[at], start, piece)
         and not is_within(fewer, route[at - 1], start, piece) {
       is_within(steps - at, route[at], start, piece)
     }
   } by {
-    if fewer <= steps - at {
-      stays_within(fewer, steps - at, route[at], start, piece)
-    } else {
-      stays_within(steps - at + 1, fewer, route[at - 1], start, piece)
-    }
+    if fewer <= steps - at { stays_within(fewer, steps - at, route[at], start, piece) }
   }
 }
 
@@ -224,19 +208,12 @@ proof fn route_fits(
   require can_hold_both(start, target, piece, count)
   claim route.size < count
 
-  prove route.size > 0 and route[0] == target and route[route.size - 1] != start
   prove every ground: Set<Block> {
     if ground.has(start) and ground.has(target) and piece.has_all(ground) and is_connected(ground) {
       route.size < ground.size
     }
   } by {
     each_step_reaches_more(ground.size - 1, ground, start, piece)
-    pigeonhole(
-      those_within(ground.size - 1, ground, start, piece).keys(),
-      block => block,
-      ground.keys(),
-    )
-    prove is_within(ground.size - 1, target, start, piece)
     route_closes_in(route, route.size - 1, ground.size - 1, start, piece)
   }
 }

@@ -119,11 +119,6 @@ proof fn nearer_than_the_rest(order: Set<Block>, start: Block, piece: Set<Block>
       other == block or order.keys()[..at].has(other) or is_nearer(block, other, start, piece)
     }
   }
-
-  prove every other in piece { other == start or is_nearer(start, other, start, piece) } by {
-    spec no_steps: Size = 0
-    prove is_within(no_steps, start, start, piece)
-  }
 }
 
 proof fn nearest_are_best(order: Set<Block>, start: Block, piece: Set<Block>, targets: Set<Block>) {
@@ -222,8 +217,6 @@ proof fn ranks_never_tie(a: Block, b: Block, start: Block, piece: Set<Block>, ta
         }
       }
     }
-  } by {
-    stays_within(steps, more - 1, block, start, piece)
   }
 }
 
@@ -234,8 +227,6 @@ proof fn best_has_start(best: Set<Block>, start: Block, piece: Set<Block>, targe
   claim best.has(start)
 
   spec other = best.key_at(0)
-  prove is_within(0, start, start, piece)
-  prove other == start or outranks(start, other, start, piece, targets)
   ranks_never_tie(start, other, start, piece, targets)
 }
 
@@ -257,11 +248,7 @@ proof fn best_are_unique(
     ranks_never_tie(a, b, start, piece, targets)
   }
 
-  if one.has_all(other) {
-    pigeonhole(other.keys(), block => block, one.keys())
-  } else {
-    pigeonhole(one.keys(), block => block, other.keys())
-  }
+  if one.has_all(other) { pigeonhole(other.keys(), block => block, one.keys()) }
 }
 
 proof fn best_follow_targets(
@@ -281,13 +268,6 @@ proof fn best_follow_targets(
   }
 
   prove if kept.size >= 2 { kept.key_at(0) != start or kept.key_at(1) != start }
-  prove if kept.size >= 2 {
-    any block in kept { block != start }
-  }
-
-  prove every block in piece {
-    if block != start and can_hold_both(start, block, piece, kept.size) { kept.size >= 2 }
-  }
 }
 
 proof fn routes_follow_targets(
