@@ -8,9 +8,12 @@ Applications are taken in order of filing time, and recorded ballots settle ties
 remainder is granted whole if it's one connected piece, is within the size limits, and keeps the
 company within its holding limit. Otherwise it's refused with a reason, and freed for later
 applicants. An applicant may elect to take part instead. It then gets one piece, chosen by its targets
-and trimmed to the limits, and only the rest is freed. A trim keeps the piece's most wanted target, and
-puts its other targets first as far as it can reach them. It doesn't build a path to one, so it can
-give up a target and keep ordinary ground. NOTES.md has the rules in full.
+and trimmed to the limits, and only the rest is freed.
+
+A trim keeps the piece's most wanted target, and the second most wanted too whenever one lawful grant
+could hold both. Where targets lie apart, it joins each to what's kept by a route toward the first,
+most wanted first, until a route doesn't fit. It doesn't search for a better grant, so a third or
+later target can still be given up though some grant had room for it. NOTES.md has the rules in full.
 
 ## The command
 
@@ -44,7 +47,7 @@ they're a list, `cuts`, in the same form as a `refusal`. Other notices don't hav
 
 It exits with 0 once the release is decided, 1 if the records are faulty, 2 for a wrong option or
 input that can't be read, and 3 if output was lost. If the reader of a pipe goes away, it ends
-quietly with 141. A million blocks take a second or two and up to 500 MB, or 1.1 GB if each is an
+quietly with 141. A million blocks take one to three seconds and up to 500 MB, or 1.1 GB if each is an
 application of its own. Very long names take more.
 
 ### The input
@@ -134,9 +137,11 @@ For every release that's decided:
 - A trim ranks the piece's targets first, most wanted first, and then its other blocks, nearest to
   the start first. It keeps the best ranked blocks if they make one connected piece, as they always
   do with one target or none.
-- If they don't, the grant grows from the start, each time by the best ranked block that touches it.
-  So only the most wanted target is sure to be kept. Another can be freed even though a connected
-  grant had room for it, and even while a less wanted one is kept.
+- If they don't, it keeps the start, and then each other target with the route that NOTES.md's rules
+  give, up to the first route that doesn't fit. The grant then grows, each time by the best ranked
+  block that touches it.
+- A trim keeps the piece's second most wanted target whenever any connected part of the piece, no
+  larger than the limits allow, has both it and the start. No such promise is made of a later target.
 - A later applicant gets a contested block only when every earlier applicant for it was refused or
   cut in those ways.
 - A company has one notice for each of its own applications, in priority order, and no others.
