@@ -121,3 +121,30 @@ test "ordinary names need no quotes" {
     expect shown_company(name) == name
   }
 }
+
+// The first company is granted (0,0), which the second asks for on the next day.
+fn report_on_rivals(first: Str, second: Str, first_id: Str = "E1") -> Text {
+  var terms = Terms { min_blocks: 1, max_blocks: 1, companies: Map() }
+  for name in [first, second] { terms.companies[name] = Company { holding_limit: 50 } }
+  applications: List<Application> = [
+    Application { ..filed("E1", 0, "#"), id: first_id, company: first },
+    Application { ..filed("E2", 86_400_000_000_000, "#"), company: second },
+  ]
+  report.text_of(awards.award(Release { terms, applications }))
+}
+
+test "a blank character doesn't let one name pass for another" {
+  expect report_on_rivals("Acme\u{2800}", "Acme").lines() == [
+    "Grants",
+    `  E1 to "Acme\u{2800}": (0,0)`,
+    "",
+    `Notice to "Acme\u{2800}"`,
+    "  E1: granted 1 block",
+    "",
+    "Notice to Acme",
+    "  E2: refused, because none of its blocks were open",
+    `    taken by "Acme\u{2800}"'s E1, which was filed earlier: (0,0)`,
+  ]
+  expect report_on_rivals("Acme", "Boreal", "E1\u{1d159}x").lines()[1]
+    == `  "E1\u{1d159}x" to Acme: (0,0)`
+}
