@@ -1,5 +1,6 @@
 // Whatever an id or a company is called, a reader can tell just who's meant.
-import ./awards
+import json
+import ./awards { Awards }
 import ./grid { Block }
 import ./release { Application, Company, Problem, Release, Terms }
 import ./report
@@ -22,6 +23,11 @@ table Fragment | text: Str {
   zero_width   | "\u{200b}"
   filler       | "\u{3164}"
   reversal     | "\u{202e}"
+  braille      | "\u{2800}"
+  half_fill    | "\u{303f}"
+  object       | "\u{fffc}"
+  khitan       | "\u{16fe4}"
+  notehead     | "\u{1d159}"
 }
 
 type Fragments = [Fragment?; 4]
@@ -74,7 +80,11 @@ test "every name in the report reads back as it was filed" (a: Fragments, b: Fra
     Application { ..filed("A1", 0, "#"), id, company },
     filed("Z1", 1, "#"),
   ]
-  text = report.text_of(awards.award(Release { terms, applications }))
+  awarded = awards.award(Release { terms, applications })
+  in_json = json.decode<Awards>(json.encode(awarded))
+  expect in_json.grants[0].application == id and in_json.notices.keys() == [company, "Z"]
+
+  text = report.text_of(awarded)
   [_, grant, _, heading, result, _, _, _, miss] = text.lines() else panic("a line was forged")
 
   expect expect_name(expect_name(grant, "  ", id, " to "), "", company, ":") == " (0,0)"
