@@ -79,7 +79,8 @@ None.
 - Ids and company names are matched exactly, including their case, and have no length limit.
 - In the report and in messages, a name is put in quotes if it's empty, or has a colon, a quote or a
   character that can't be seen, which is written as in `\u{a}`. So is an id with any space, and a
-  company with a space at either end or two together.
+  company with a space at either end or two together. The blanks U+2800, U+303F, U+FFFC, U+16FE4 and
+  U+1D159 are among the characters that can't be seen.
 - These stop the whole release: a repeated id, an unlisted company, targets without `accept_part`, a
   target that isn't among its application's blocks, a missing ballot, and a ballot that names an
   unknown id, repeats one from any ballot, or mixes filing times. In the command, so do an unknown

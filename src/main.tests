@@ -114,6 +114,11 @@ test "records that disagree are refused" with scenarios {
       "E3 was filed by cobalt, which isn't among the companies",
     )
     expect_refused(`"E2"]`, `"E9"]`, "a ballot names E9, which isn't an application")
+    expect_refused(
+      `"E2"]`,
+      `"E2\u2800"]`,
+      `a ballot names "E2\u{2800}", which isn't an application`,
+    )
     expect_refused(`"E2"]`, `"E1"]`, "E1 appears twice in the ballots")
     expect_refused(
       `"E2"]`,

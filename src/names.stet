@@ -15,8 +15,12 @@ fn is_plain_word(word: Str) -> Bool {
   not word.is_empty() and word.chars.all(c => is_visible(c) and c is not ' ' | ':' | '"')
 }
 
+// Unicode counts these as printable, but a font may draw nothing for them: the Braille blank, the
+// half fill space, the stand-in for an object, the Khitan filler and the null notehead.
+const blanks: [Char; 5] = ['\u{2800}', '\u{303f}', '\u{fffc}', '\u{16fe4}', '\u{1d159}']
+
 fn is_visible(c: Char) -> Bool {
-  unicode.is_printable(c) and not unicode.is_default_ignorable(c)
+  unicode.is_printable(c) and not unicode.is_default_ignorable(c) and not blanks.has(c)
 }
 
 fn quoted(name: Str) -> Text {
