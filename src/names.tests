@@ -158,3 +158,10 @@ test "a blank character doesn't let one name pass for another" {
   expect report_on_rivals("Acme", "Boreal", "E1\u{1d159}x").lines()[1]
     == `  "E1\u{1d159}x" to Acme: (0,0)`
 }
+
+test "a company's name can't imitate the report's wording" {
+  forged = "Acme's E7, which won the ballot, and then by Boreal"
+  expect report_on_rivals(forged, "Cobalt").lines().last()
+    == `    taken by "Acme's E7, which won the ballot, and then by Boreal"'s E1, which was filed earlier: (0,0)`
+  expect shown_company("Miner’s Rest") == `"Miner’s Rest"`
+}
