@@ -13,6 +13,10 @@ table Fragment | text: Str {
   space        | " "
   to           | " to "
   possessive   | "'s "
+  curly        | "’s "
+  apostrophe   | "'"
+  plural       | "s"
+  ballot       | ", which won the ballot"
   colon        | ": "
   block        | "(5,5)"
   quote        | `"`
@@ -36,10 +40,11 @@ fn spelled(fragments: Fragments) -> Text { fragments.filter_map(each => (try eac
 
 // Reads the name that the text begins with, as a person would, and returns it with what's left.
 // Unless it's in quotes, they take it to stop at the first `end`, and overlook any extra spaces.
+// A curly apostrophe in `end` reads like a straight one.
 fn read_name(text: Str, end: Str) -> (Text, Text) {
-  expect text.chars.all(c => c is ' '..='~' | 'É' | 'é')
+  expect text.chars.all(c => c is ' '..='~' | 'É' | 'é' | '’')
   var rest: Text = text.strip_prefix(`"`) else {
-    (bare, _) = text.cut_text(end)
+    bare = text.cut_text(end).0.cut_text(end.replace("'", "’")).0
     expect not bare.is_blank()
     return (bare.words().list().join(" "), text[bare.size..])
   }
@@ -71,9 +76,7 @@ fn expect_name(line: Str, before: Str, name: Str, after: Str) -> Text {
   rest[after.size..]
 }
 
-test "every name in the report reads back as it was filed" (a: Fragments, b: Fragments) {
-  id = spelled(a)
-  company = spelled(b)
+fn expect_report_reads_back(id: Str, company: Str) {
   var terms = Terms { min_blocks: 1, max_blocks: 1, companies: Map() }
   for name in [company, "Z"] { terms.companies[name] = Company { holding_limit: 1 } }
   applications: List<Application> = [
@@ -91,10 +94,29 @@ test "every name in the report reads back as it was filed" (a: Fragments, b: Fra
   expect expect_name("{heading}:", "Notice to ", company, ":") == ""
   expect expect_name(result, "  ", id, ":") == " granted 1 block"
 
+  holder_id = expect_name(miss, "    taken by ", company, "'s ")
+  expect expect_name(holder_id, "", id, ", which ") == "was filed earlier: (0,0)"
+
   // Both names are written as they are in the grant.
   written_id = result[2..].trim_suffix(": granted 1 block")
   written_company = heading.trim_prefix("Notice to ")
   expect miss == "    taken by {written_company}'s {written_id}, which was filed earlier: (0,0)"
+}
+
+test "every name in the report reads back as it was filed" (a: Fragments, b: Fragments) {
+  expect_report_reads_back(spelled(a), spelled(b))
+}
+
+// Most drawn names need quotes for several reasons, so they seldom show that one is overlooked.
+test "so does every name of three fragments" {
+  for a in Fragment.all {
+    for b in Fragment.all {
+      for c in Fragment.all {
+        name = spelled([a, b, c, none])
+        expect_report_reads_back(name, name)
+      }
+    }
+  }
 }
 
 test "every name in a problem's message reads back as it was filed" (a: Fragments, b: Fragments) {
@@ -113,7 +135,7 @@ test "every name in a problem's message reads back as it was filed" (a: Fragment
   _ = expect_name(Problem.unknown_target(first, target).message(), "", first, " has")
 
   unlisted = expect_name(Problem.unknown_company(first, second).message(), "", first, " was ")
-  _ = expect_name(unlisted, "filed by ", second, ", which")
+  _ = expect_name(unlisted, "filed by ", second, ", which isn't among the companies")
 
   pairs: [Problem; 3] = [
     :not_simultaneous(first, second),
