@@ -25,6 +25,7 @@ None.
 14. A trimmed grant has exactly its allowance of blocks. It has its piece's most wanted target, and
     the second most wanted too whenever one lawful grant could hold both.
 15. With at most one target, a trim keeps just the blocks that are nearest to its start.
+16. Every name in the report or a message reads back as it was filed, look-alikes aside.
 
 ## Other rules
 - Unless its application accepts part, a remainder that's split, or over a size or holding limit, is
@@ -79,8 +80,9 @@ None.
 - Ids and company names are matched exactly, including their case, and have no length limit.
 - In the report and in messages, a name is put in quotes if it's empty, or has a colon, a quote or a
   character that can't be seen, which is written as in `\u{a}`. So is an id with any space, and a
-  company with a space at either end or two together. The blanks U+2800, U+303F, U+FFFC, U+16FE4 and
-  U+1D159 are among the characters that can't be seen.
+  company with a space at either end or two together, or with an apostrophe, straight or curly
+  (U+2019), followed by `s` and a space. The blanks U+2800, U+303F, U+FFFC, U+16FE4 and U+1D159 are
+  among the characters that can't be seen.
 - These stop the whole release: a repeated id, an unlisted company, targets without `accept_part`, a
   target that isn't among its application's blocks, a missing ballot, and a ballot that names an
   unknown id, repeats one from any ballot, or mixes filing times. In the command, so do an unknown

@@ -7,8 +7,11 @@ pub fn shown_id(id: Str) -> Text {
   if is_plain_word(id) { id } else { quoted(id) }
 }
 
+// The report ends a company's name with a possessive, as in "taken by Acme's E1", so what follows
+// one inside a name could read as the report's own words.
 pub fn shown_company(name: Str) -> Text {
-  if name.split(' ').all(is_plain_word) { name } else { quoted(name) }
+  has_possessive = name.contains("'s ") or name.contains("’s ")
+  if name.split(' ').all(is_plain_word) and not has_possessive { name } else { quoted(name) }
 }
 
 fn is_plain_word(word: Str) -> Bool {

@@ -149,7 +149,7 @@ test "every name in a problem's message reads back as it was filed" (a: Fragment
 
 test "ordinary names need no quotes" {
   expect shown_id("E45/1234-b") == "E45/1234-b"
-  for name in ["Acme", "O'Brien & Sons, Inc.", "Société Minière", "紫金矿业"] {
+  for name in ["Acme", "O'Brien & Sons, Inc.", "Macy's", "Société Minière", "紫金矿业"] {
     expect shown_company(name) == name
   }
 }
