@@ -45,6 +45,12 @@ they're a list, `cuts`, in the same form as a `refusal`. Other notices don't hav
         excluded land: (1,0)
         freed, and then taken by Boreal's E2: (2,0)
 
+A name that has a character which can't be seen, or that could be taken for the report's own wording,
+is put in quotes, as in `"Acme\u{2800}"` or `"Miner's Rest"`. Look-alikes are different names, and
+aren't marked. So `Acme` with a Cyrillic first letter, or `Société` in another Unicode form, is
+another company with a holding limit of its own, though it prints alike. The JSON has every name as
+it was filed.
+
 It exits with 0 once the release is decided, 1 if the records are faulty, 2 for a wrong option or
 input that can't be read, and 3 if output was lost. If the reader of a pipe goes away, it ends
 quietly with 141. A million blocks take one to three seconds and up to 500 MB, or 1.1 GB if each is an
@@ -162,7 +168,7 @@ For every release that's decided:
 - Reading the JSON, including that its times keep their order, and its refusal of unknown fields and
   repeated blocks.
 - Writing the JSON, the report and the error messages, including that they leave no block out and
-  keep the blocks in order, and that no name can pass for other text.
+  keep the blocks in order, and that every name reads back as it was filed, look-alikes aside.
 - That another project can add the library and run the sample above.
 - The exit codes, that the command doesn't crash, and that it copes with a million blocks.
 

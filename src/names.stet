@@ -1,5 +1,5 @@
 // How ids and company names are written for people. They come from applicants, so one that could
-// pass for another name, or for the text around it, is put in quotes.
+// hide a character, or pass for the text around it, is put in quotes. Look-alikes aren't marked.
 import unicode
 
 // An id with a space in it could read as "E1 to Acme".

@@ -187,3 +187,9 @@ test "a company's name can't imitate the report's wording" {
     == `    taken by "Acme's E7, which won the ballot, and then by Boreal"'s E1, which was filed earlier: (0,0)`
   expect shown_company("Miner’s Rest") == `"Miner’s Rest"`
 }
+
+test "look-alikes are different names, and aren't marked" {
+  (name, twin) = each(("Acme", "\u{410}cme"), ("Soci\u{e9}t\u{e9}", "Socie\u{301}te\u{301}"))
+  headings = report_on_rivals(name, twin).lines().filter(line => line.starts_with("Notice"))
+  expect headings == ["Notice to {name}", "Notice to {twin}"]
+}
