@@ -1,13 +1,54 @@
 #!/bin/sh
-# Adds the library to a new project, as a user would, and runs README.md's sample there.
+# Adds the library to a new project, as a user would, and runs README.md's samples there.
 set -eu
 
 library=$(cd "$(dirname "$0")/.." && pwd)
 stet new caller tool empty
 cd caller
 stet add "$library" geology/claims
-awk '/^```$/ { is_sample = 0 } is_sample; /^```stet$/ { is_sample = 1 }' "$library/README.md" \
-  > src/main.stet
 
-printed=$(stet run src/main.stet)
-[ "$printed" = 'Acme gets 2 blocks' ] || { echo "the sample printed: $printed"; exit 1; }
+# Prints README.md's nth sample of Stet.
+sample() {
+  awk -v n="$1" '/^```$/ { is_in = 0 } is_in; /^```stet$/ { is_in = ++seen == n }' \
+    "$library/README.md"
+}
+
+# Runs src/main.stet, and checks its exit code and all that it prints.
+expect_run() {
+  code=0
+  printed=$(stet run src/main.stet) || code=$?
+  [ "$code: $printed" = "$1: $2" ] || { echo "expected $1: $2, but got $code: $printed"; exit 1; }
+}
+
+sample 1 > src/main.stet
+expect_run 0 'Acme gets 2 blocks'
+
+cat > src/main.stet <<'END'
+import time { Timestamp }
+import geology/claims { Application, Block, Company, Release, Terms }
+
+fn in_row(columns: [Int]) -> Set<Block> { Set.of(columns.map(column => Block { column, row: 0 })) }
+
+fn aimed_at(columns: [Int]) -> Application {
+  Application {
+    id: "E1",
+    company: "Acme",
+    filed_at: Timestamp.parse("2027-01-04T09:00:00Z"),
+    blocks: in_row([0, 1, 2, 3, 4, 5]),
+    accept_part: true,
+    targets: in_row(columns),
+  }
+}
+
+fn main() {
+  var terms = Terms { min_blocks: 1, max_blocks: 2, companies: Map() }
+  terms.companies["Acme"] = Company { holding_limit: 50 }
+  var application = aimed_at([2, 0, 5])
+  withdraw_target(edit application, Block { column: 2, row: 0 })
+  granted = claims.award(Release { terms, applications: [application] }).grants[0].blocks
+  Console.print(granted.map(block => "({block.column},{block.row})").join(" "))
+}
+
+END
+sample 2 >> src/main.stet
+expect_run 0 '(0,0) (1,0)'
