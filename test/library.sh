@@ -23,7 +23,9 @@ expect_run() {
 sample 1 > src/main.stet
 expect_run 0 'Acme gets 2 blocks'
 
+# The sample that withdraws a target has to leave the others in their order.
 cat > src/main.stet <<'END'
+import json
 import time { Timestamp }
 import geology/claims { Application, Block, Company, Release, Terms }
 
@@ -47,6 +49,17 @@ fn main() {
   withdraw_target(edit application, Block { column: 2, row: 0 })
   granted = claims.award(Release { terms, applications: [application] }).grants[0].blocks
   Console.print(granted.map(block => "({block.column},{block.row})").join(" "))
+
+  // Whichever is withdrawn, from a list of any length, it's as if it had never been listed.
+  columns = [2, 0, 5, 1, 4, 3]
+  for count in 0..=columns.size {
+    for column in columns {
+      var edited = aimed_at(columns[..count])
+      withdraw_target(edit edited, Block { column, row: 0 })
+      refiled = aimed_at(columns[..count].filter(other => other != column))
+      if json.encode(edited) != json.encode(refiled) { Console.print(json.encode(edited)) }
+    }
+  }
 }
 
 END
