@@ -99,6 +99,20 @@ fn main() {
 }
 ```
 
+**The order of an application's `targets` and of its `blocks` counts, though `==` ignores it.** Both
+are Sets. The order of the targets says which are most wanted, and that of the blocks settles ties.
+So two releases can compare as equal and get different grants. To see a change of order, compare
+their `keys()`, or the releases' JSON.
+
+Don't remove a target or a block with `swap_remove`, which moves the last one into the gap, so that
+the least wanted target can become the most wanted. `retain` keeps the rest in order:
+
+```stet
+fn withdraw_target(edit application: Application, target: Block) {
+  application.targets.retain(block => block != target)
+}
+```
+
 ## What's proved
 The proofs cover `claims.award`, from the `Release` that it's given to the `Awards` or `Problem` that
 comes back. They assume that memory doesn't run out, and they stop short of the command.
@@ -169,7 +183,7 @@ For every release that's decided:
   repeated blocks.
 - Writing the JSON, the report and the error messages, including that they leave no block out and
   keep the blocks in order, and that every name reads back as it was filed, look-alikes aside.
-- That another project can add the library and run the sample above.
+- That another project can add the library and run the samples above.
 - The exit codes, that the command doesn't crash, and that it copes with a million blocks.
 
 ## What's checked at run time

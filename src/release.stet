@@ -26,6 +26,8 @@ pub data Company { holding_limit: Size, already_held: Size = 0 }
 // How many blocks the company may be granted. It's negative if the company is already over.
 pub fn Company.room(self) -> Int { @holding_limit - @already_held }
 
+// The order of `blocks` and of `targets` counts, though `==` ignores it. So remove one by `retain`,
+// and not by `swap_remove`.
 pub data Application {
   id: Text,
   company: Text,
