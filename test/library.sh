@@ -23,6 +23,9 @@ expect_run() {
 sample 1 > src/main.stet
 expect_run 0 'Acme gets 2 blocks'
 
+sample 1 | sed 's/\[application\]/[application, application]/' > src/main.stet
+expect_run 1 'two applications have the id E1'
+
 # The sample that withdraws a target has to leave the others in their order.
 cat > src/main.stet <<'END'
 import json
