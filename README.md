@@ -76,15 +76,16 @@ excluded. So do two from one company, if its applications up to that time togeth
 than it may hold. One ballot of everything that was filed at that time always suffices.
 
 ## The library
-`claims.award` takes a `Release` and returns its grants and notices, or fails with a `Problem`. It
-reads and writes nothing. [claims.stet](claims.stet) lists the types. In your own project, run
+`claims.award` takes a `Release` and returns its grants and notices, or fails with a `Problem`, whose
+`message()` says what's wrong with the records. It reads and writes nothing.
+[claims.stet](claims.stet) lists the types. In your own project, run
 `stet add THIS_FOLDER geology/claims`, and then:
 
 ```stet
 import time { Timestamp }
 import geology/claims { Application, Block, Company, Release, Terms }
 
-fn main() {
+fn main() -> u8 {
   var terms = Terms { min_blocks: 1, max_blocks: 70, companies: Map() }
   terms.companies["Acme"] = Company { holding_limit: 200 }
   application = Application {
@@ -94,8 +95,13 @@ fn main() {
     blocks: Set.of([Block { column: 0, row: 0 }, Block { column: 1, row: 0 }]),
   }
 
-  awarded = claims.award(Release { terms, applications: [application] })
+  awarded = claims.award(Release { terms, applications: [application] }) catch problem {
+    Console.print(problem.message())
+    return 1
+  }
+
   for grant in awarded.grants { Console.print("{grant.company} gets {grant.blocks.size} blocks") }
+  0
 }
 ```
 
