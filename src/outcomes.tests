@@ -77,12 +77,9 @@ test "the second target is kept whenever some lawful grant could hold the first 
   terms = terms_with(max_blocks: 1 + rng.below(8))
   room = 1 + rng.below(12)
   granted = outcome_for(terms, application, blocks, 0, room).granted
+  expect granted.is_empty() == blocks.is_empty()
 
-  piece = grid.pieces(blocks).first_where(each => each.has_any(granted)) else {
-    expect blocks.is_empty()
-    return
-  }
-
+  piece = grid.pieces(blocks).first_where(each => each.has_any(granted)) else return
   allowance = min(terms.max_blocks, room)
   expect granted.size == min(piece.size, allowance) and grid.pieces(granted).size == 1
 
