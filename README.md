@@ -45,8 +45,8 @@ they're a list, `cuts`, in the same form as a `refusal`. Other notices don't hav
         excluded land: (1,0)
         freed, and then taken by Boreal's E2: (2,0)
 
-A name that has a character which can't be seen, or that could be taken for the report's own wording,
-is put in quotes, as in `"Acme\u{2800}"` or `"Miner's Rest"`. Look-alikes are different names, and
+A name is put in quotes if it has a character that can't be seen, as in `"Acme\u{2800}"`, or if it
+would be unclear where it ends, as in `"Miner's Rest"'s E1`. Look-alikes are different names, and
 aren't marked. So `Acme` with a Cyrillic first letter, or `Société` in another Unicode form, is
 another company with a holding limit of its own, though it prints alike. The JSON has every name as
 it was filed.
