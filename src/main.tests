@@ -196,6 +196,22 @@ test "a company's simultaneous filings that pass its limit are refused without a
   })
 }
 
+test "rivals need a ballot, though no draw could change the awards" with scenarios {
+  input = `
+    {"terms": {"min_blocks": 2, "max_blocks": 4, "companies": {
+       "Acme": {"holding_limit": 50}, "Boreal": {"holding_limit": 50}, "Cobalt": {"holding_limit": 50}}},
+     "applications": [
+       {"id": "E1", "company": "Acme", "filed_at": "2027-01-04T09:00:00Z", "blocks": [[0, 0], [1, 0]]},
+       {"id": "E2", "company": "Boreal", "filed_at": "2027-01-05T09:00:00Z", "blocks": [[0, 0], [1, 0]]},
+       {"id": "E3", "company": "Cobalt", "filed_at": "2027-01-05T09:00:00Z", "blocks": [[0, 0], [1, 0]]}]}
+    `
+  message = "E2 and E3 were filed at the same time and overlap, so one ballot has to order them"
+  with_tool(() => {
+    expect run_command("", input: input)
+      == CommandResult { exit_code: 1, stderr: "claims: {message}\n" }
+  })
+}
+
 test "a missing file, and help" with scenarios {
   with_tool(() => {
     expect run_command("x")

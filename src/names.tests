@@ -193,3 +193,14 @@ test "look-alikes are different names, and aren't marked" {
   headings = report_on_rivals(name, twin).lines().filter(line => line.starts_with("Notice"))
   expect headings == ["Notice to {name}", "Notice to {twin}"]
 }
+
+test "an empty id is quoted, and a backslash is escaped only inside quotes" {
+  var terms = Terms { min_blocks: 2, max_blocks: 4, companies: Map() }
+  for name in [`A\B`, `A: \B`] { terms.companies[name] = Company { holding_limit: 50 } }
+  applications: List<Application> = [
+    Application { ..filed("", 0, "##"), company: `A\B` },
+    Application { ..filed(`E"2`, 86_400_000_000_000, "..##"), company: `A: \B` },
+  ]
+  expect report.text_of(awards.award(Release { terms, applications })).lines()[..4]
+    == ["Grants", `  "" to A\B: (0,0) (1,0)`, `  "E\"2" to "A: \\B": (2,0) (3,0)`, ""]
+}

@@ -231,3 +231,58 @@ test "a route ends as soon as it touches what's kept" {
   result = awarded([application], max_blocks: 20, acme: acme)
   expect_grant(result, "E1", "(0,0) (1,0) (0,1) (0,2) (0,3) (1,3)", [over_limit(12, 44, 50)])
 }
+
+test "a ballot's winner is trimmed, and the loser gets what that frees" {
+  tied = [e1(drawn("######")), Application { ..filed("E2", 0, "...####"), company: "Boreal" }]
+
+  e1_first = awarded(tied, max_blocks: 4, ballots: [["E1", "E2"]])
+  expect_grant(e1_first, "E1", "(0,0) (1,0) (2,0) (3,0)", [too_large(6, 4)])
+  expect_grant(e1_first, "E2", "(4,0) (5,0) (6,0)", [])
+  expect report.text_of(e1_first).lines()[7..] == [
+    "    freed, and then taken by Boreal's E2: (4,0) (5,0)",
+    "",
+    "Notice to Boreal",
+    "  E2: granted 3 blocks",
+    "    taken by Acme's E1, which won the ballot: (3,0)",
+  ]
+
+  e2_first = awarded(tied, max_blocks: 4, ballots: [["E2", "E1"]])
+  expect_grant(e2_first, "E2", "(3,0) (4,0) (5,0) (6,0)", [])
+  expect_grant(e2_first, "E1", "(0,0) (1,0) (2,0)", [])
+}
+
+test "the maximum applies to each of a company's grants, though they adjoin" {
+  first = Application { ..filed("E1", 0, "####"), company: "Acme" }
+  second = Application { ..filed("E2", 0, "....####"), company: "Acme" }
+  result = awarded([first, second], max_blocks: 4)
+  expect_grant(result, "E1", "(0,0) (1,0) (2,0) (3,0)", [])
+  expect_grant(result, "E2", "(4,0) (5,0) (6,0) (7,0)", [])
+
+  // Boreal is among the companies, but filed nothing.
+  expect result.notices.keys() == ["Acme"]
+}
+
+test "a company's own grant can split its next application" {
+  day = 86_400_000_000_000
+  first = Application { ..filed("E1", 0, "..##"), company: "Acme" }
+  second = Application { ..filed("E2", day, "######"), company: "Acme" }
+  rival = Application { ..filed("E3", 2 * day, "##"), company: "Boreal" }
+  pieces = split(["(0,0) (1,0)", "(4,0) (5,0)"])
+
+  whole = awarded([first, second, rival], max_blocks: 4)
+  expect whole.notices["Acme"][1].refusal == pieces
+  expect_grant(whole, "E3", "(0,0) (1,0)", [])
+
+  in_part = awarded([first, Application { ..second, accept_part: true }, rival], max_blocks: 4)
+  expect_grant(in_part, "E2", "(0,0) (1,0)", [pieces])
+  expect in_part.notices["Boreal"][0].refusal == :nothing_left
+}
+
+test "a route goes round excluded land, if it fits" {
+  application = e1(drawn("####/####/####"), "(0,0) (2,0)")
+  excluded = "(1,0) (1,1)"
+  fits = awarded([application], max_blocks: 7, excluded: excluded)
+  expect_grant(fits, "E1", "(0,0) (2,0) (0,1) (2,1) (0,2) (1,2) (2,2)", [too_large(10, 7)])
+  too_long = awarded([application], max_blocks: 6, excluded: excluded)
+  expect_grant(too_long, "E1", "(0,0) (0,1) (2,1) (0,2) (1,2) (2,2)", [too_large(10, 6)])
+}
