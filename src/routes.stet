@@ -133,15 +133,7 @@ fn routed(piece: Set<Block>, start: Block, targets: Set<Block>, count: Size) -> 
       return kept
     }
 
-    // `extend` has no claim about the order of what it adds.
-    for at, block in route {
-      invariant kept.keys() == inner.keys() + route[..at]
-
-      prove not inner.has(block) and not route[..at].has(block)
-      kept.add(block)
-    }
-
-    prove kept.keys() == inner.keys() + route
+    add_in_order(edit kept, route)
     proof gains_a_route(inner, route, kept, place, start, piece, targets)
   }
 

@@ -391,17 +391,8 @@ fn nearest(piece: Set<Block>, start: Block, count: Size) -> Set<Block> {
     proof has_a_way_out(piece, inner, start)
     prove ring.size > 0
     added = ring.first_items(count - kept.size)
-
-    // `extend` has no claim about the order of what it adds.
-    for at, block in added {
-      invariant kept.keys() == inner.keys() + added[..at]
-
-      prove not inner.has(block) and not added[..at].has(block)
-      kept.add(block)
-    }
-
+    add_in_order(edit kept, added)
     proof stays_connected(inner, kept)
-    prove kept.keys() == inner.keys() + added
     proof stays_nearest_first(inner, ring, added.size, kept, steps, start, piece)
     spec steps += 1
   }
@@ -427,4 +418,17 @@ fn next_ring(piece: Set<Block>, kept: Set<Block>, ring: [Block]) -> List<Block> 
 
   found = Set.of(around.filter(block => piece.has(block) and not kept.has(block)))
   grid.reordered(found, piece).keys()
+}
+
+// This does what `extend` does, which has no claim about the order of what it adds.
+fn add_in_order(edit kept: Set<Block>, blocks: [Block]) {
+  proved require every at, block in blocks { not kept.has(block) and not blocks[..at].has(block) }
+  claim kept.keys() == (old kept).keys() + blocks
+
+  for at, block in blocks {
+    invariant kept.keys() == (old kept).keys() + blocks[..at]
+
+    prove not (old kept).has(block) and not blocks[..at].has(block)
+    kept.add(block)
+  }
 }
