@@ -13,27 +13,6 @@ spec fn is_within(steps: Int, block: Block, start: Block, piece: Set<Block>) -> 
     })
 }
 
-// Of the piece's blocks, all that are nearer than this are kept, and none that are further. At just
-// this distance, those that are kept are listed before the rest.
-spec fn stops_at(steps: Int, kept: Set<Block>, start: Block, piece: Set<Block>) -> Bool {
-  (every block in kept { is_within(steps, block, start, piece) })
-    and (every block in piece {
-      kept.has(block) or not is_within(steps - 1, block, start, piece)
-    })
-    and every dropped in piece {
-      every block in kept {
-        if not kept.has(dropped) and is_within(steps, dropped, start, piece) {
-          is_within(steps - 1, block, start, piece) or grid.comes_before(piece, block, dropped)
-        }
-      }
-    }
-}
-
-spec fn are_nearest(kept: Set<Block>, start: Block, piece: Set<Block>) -> Bool {
-  opaque
-  any steps: Size { stops_at(steps, kept, start, piece) }
-}
-
 // `a` is fewer steps from `start` than `b`, or is as near and listed first.
 spec fn is_nearer(a: Block, b: Block, start: Block, piece: Set<Block>) -> Bool {
   any steps: Size {
@@ -100,12 +79,13 @@ spec fn is_routed_and_grown(
 }
 
 // If the best blocks are one piece, these are just those. Otherwise they're routed and grown.
-spec fn follows_targets(
+pub spec fn is_right(
   kept: Set<Block>,
   start: Block,
   piece: Set<Block>,
   targets: Set<Block>,
 ) -> Bool {
+  opaque
   (every best: Set<Block> {
     if best.size == kept.size and are_best(best, start, piece, targets) and is_connected(best) {
       best == kept
@@ -149,16 +129,23 @@ pub spec fn spares_second(
   }
 }
 
-// These are the blocks that the rules give, for a trim to this size.
-pub spec fn is_right(
+// It follows that a trim with no target but its start keeps just the blocks nearest to that.
+pub proof fn keeps_the_nearest(
   kept: Set<Block>,
   start: Block,
   piece: Set<Block>,
   targets: Set<Block>,
-) -> Bool {
-  opaque
-  follows_targets(kept, start, piece, targets)
-    and if targets.size <= 1 { are_nearest(kept, start, piece) }
+) {
+  require is_connected(piece), piece.has(start), 1 <= kept.size <= piece.size
+  require is_right(kept, start, piece, targets)
+  require every block in piece { block == start or not targets.has(block) }
+  claim every a in kept {
+    every b in piece { kept.has(b) or is_nearer(a, b, start, piece) }
+  }
+
+  spec fill = nearest(piece, start, kept.size)
+  nearest_are_best(fill, start, piece, targets)
+  nearer_than_the_rest(fill, start, piece)
 }
 
 // Returns `count` of the piece's blocks, in its order. Targets rank first, and then the blocks that
@@ -174,13 +161,7 @@ pub fn trimmed(piece: Set<Block>, start: Block, targets: Set<Block>, count: Size
   claim terminates
 
   fill = nearest(piece, start, count)
-  proof if targets.size <= 1 {
-    nearest_are_best(fill, start, piece, targets)
-    best_follow_targets(fill, start, piece, targets)
-  }
-
-  // With no other target to look for, the fill is just the best blocks.
-  kept = if targets.size <= 1 { fill } else { around_targets(piece, start, targets, fill) }
+  kept = around_targets(piece, start, targets, fill)
   ordered = grid.reordered(kept, piece)
   proof stays_connected(kept, ordered)
   proof is_right_in_any_order(kept, ordered, start, piece, targets)
@@ -192,20 +173,28 @@ fn around_targets(
   piece: Set<Block>,
   start: Block,
   targets: Set<Block>,
-  fill: Set<Block>,
+  take fill: Set<Block>,
 ) -> Set<Block> {
   proved require is_connected(piece), choice.is_start(start, piece, targets)
   proved require fill.has(start), piece.has_all(fill), is_nearest_first(fill, start, piece)
+  proved require is_connected(fill)
   claim result.size == fill.size and result.has(start)
   claim piece.has_all(result) and is_connected(result)
-  claim follows_targets(result, start, piece, targets)
+  claim is_right(result, start, piece, targets)
   claim spares_second(result, start, piece, targets)
   claim terminates
+
+  // If the nearest blocks leave out no target, they're the best, and are known to be one piece.
+  if targets.all(target => fill.has(target) or not piece.has(target)) {
+    proof nearest_are_best(fill, start, piece, targets)
+    proof best_are_right(fill, start, piece, targets)
+    return fill
+  }
 
   best = best_ranked(piece, start, targets, fill)
   proof best_has_start(best, start, piece, targets)
   if grid.piece_around(best, start).has_all(best) {
-    proof best_follow_targets(best, start, piece, targets)
+    proof best_are_right(best, start, piece, targets)
     return best
   }
 
@@ -214,7 +203,7 @@ fn around_targets(
   spec routes = core
   kept = grown(core, piece, start, targets, fill)
   prove kept.has_all(routes)
-  proof routes_follow_targets(kept, best, start, piece, targets)
+  proof routes_are_right(kept, best, start, piece, targets)
   kept
 }
 
@@ -369,7 +358,7 @@ fn nearest(piece: Set<Block>, start: Block, count: Size) -> Set<Block> {
   proved require is_connected(piece), piece.has(start), 1 <= count <= piece.size
   claim result.size == count and result.has(start) and is_connected(result)
   claim piece.has_all(result)
-  claim are_nearest(result, start, piece) and is_nearest_first(result, start, piece)
+  claim is_nearest_first(result, start, piece)
   claim terminates
 
   var kept = Set.of([start]), ring: List<Block> = [start]
@@ -378,11 +367,8 @@ fn nearest(piece: Set<Block>, start: Block, count: Size) -> Set<Block> {
     decreases count - kept.size
     invariant 0 <= steps < kept.size <= count
     invariant kept.has(start) and piece.has_all(kept) and is_connected(kept)
-    invariant stops_at(steps, kept, start, piece)
     invariant is_nearest_first(kept, start, piece)
-    invariant if kept.size < count {
-      is_ring(ring, steps, start, piece) and every block in ring { kept.has(block) }
-    }
+    invariant if kept.size < count { has_searched(kept, ring, steps, start, piece) }
 
     spec inner = kept
     spec last_ring = ring

@@ -10,6 +10,19 @@ spec fn is_ring(ring: [Block], steps: Int, start: Block, piece: Set<Block>) -> B
   }
 }
 
+// The search has found just the blocks within this many steps, and the ring is the furthest of
+// them.
+spec fn has_searched(
+  kept: Set<Block>,
+  ring: [Block],
+  steps: Int,
+  start: Block,
+  piece: Set<Block>,
+) -> Bool {
+  is_ring(ring, steps, start, piece)
+    and every block in piece { kept.has(block) == is_within(steps, block, start, piece) }
+}
+
 spec fn is_next_ring(next: [Block], piece: Set<Block>, kept: Set<Block>, ring: [Block]) -> Bool {
   every block: Block {
     next.has(block)
@@ -26,8 +39,7 @@ proof fn next_ring_is_further(
   ring: [Block],
   next: [Block],
 ) {
-  require steps >= 0, piece.has_all(kept), stops_at(steps, kept, start, piece)
-  require is_ring(ring, steps, start, piece), every block in ring { kept.has(block) }
+  require steps >= 0, piece.has_all(kept), has_searched(kept, ring, steps, start, piece)
   require is_next_ring(next, piece, kept, ring)
   claim is_ring(next, steps + 1, start, piece)
   claim every a in kept {
@@ -122,12 +134,11 @@ proof fn nearer_than_the_rest(order: Set<Block>, start: Block, piece: Set<Block>
 }
 
 proof fn nearest_are_best(order: Set<Block>, start: Block, piece: Set<Block>, targets: Set<Block>) {
-  require is_nearest_first(order, start, piece), piece.has_all(order), order.has(start)
-  require targets.size <= 1, choice.is_start(start, piece, targets)
+  require is_nearest_first(order, start, piece), piece.has_all(order)
+  require every target in targets { order.has(target) or not piece.has(target) }
   claim are_best(order, start, piece, targets)
 
   nearer_than_the_rest(order, start, piece)
-  prove every block in piece { block == start or not targets.has(block) }
 }
 
 // Each place is that of a target in the piece which touches what's kept.
@@ -251,14 +262,9 @@ proof fn best_are_unique(
   if one.has_all(other) { pigeonhole(other.keys(), block => block, one.keys()) }
 }
 
-proof fn best_follow_targets(
-  kept: Set<Block>,
-  start: Block,
-  piece: Set<Block>,
-  targets: Set<Block>,
-) {
+proof fn best_are_right(kept: Set<Block>, start: Block, piece: Set<Block>, targets: Set<Block>) {
   require are_best(kept, start, piece, targets)
-  claim follows_targets(kept, start, piece, targets)
+  claim is_right(kept, start, piece, targets)
   claim spares_second(kept, start, piece, targets)
 
   prove every best: Set<Block> {
@@ -270,7 +276,7 @@ proof fn best_follow_targets(
   prove if kept.size >= 2 { kept.key_at(0) != start or kept.key_at(1) != start }
 }
 
-proof fn routes_follow_targets(
+proof fn routes_are_right(
   kept: Set<Block>,
   best: Set<Block>,
   start: Block,
@@ -279,7 +285,7 @@ proof fn routes_follow_targets(
 ) {
   require best.size == kept.size, are_best(best, start, piece, targets), not is_connected(best)
   require is_routed_and_grown(kept, start, piece, targets)
-  claim follows_targets(kept, start, piece, targets)
+  claim is_right(kept, start, piece, targets)
 
   prove every other: Set<Block> {
     if other.size == kept.size and are_best(other, start, piece, targets) {
@@ -298,16 +304,9 @@ proof fn is_right_in_any_order(
   piece: Set<Block>,
   targets: Set<Block>,
 ) {
-  require follows_targets(order, start, piece, targets), spares_second(order, start, piece, targets)
+  require is_right(order, start, piece, targets), spares_second(order, start, piece, targets)
   require kept.size == order.size, every block: Block { kept.has(block) == order.has(block) }
-  require if targets.size <= 1 { are_nearest(order, start, piece) }
   claim is_right(kept, start, piece, targets) and spares_second(kept, start, piece, targets)
 
   prove order == kept
-  prove every steps: Size {
-    if stops_at(steps, order, start, piece) { stops_at(steps, kept, start, piece) }
-  }
-
-  prove if targets.size <= 1 { are_nearest(kept, start, piece) }
-  prove follows_targets(kept, start, piece, targets)
 }
