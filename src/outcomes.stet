@@ -132,11 +132,7 @@ spec fn is_fitted(
     } else {
       trims.size == 1
         and is_the_limit(trims[0], terms, piece.size, held, holding_limit)
-        and any start in granted {
-          choice.is_start(start, piece, targets)
-            and trim.is_right(granted, start, piece, targets)
-            and trim.spares_second(granted, start, piece, targets)
-        }
+        and trim.is_trim_of(granted, piece, targets)
     }
 }
 
@@ -222,7 +218,7 @@ fn fit_to_limits(
   if allowance < terms.min_blocks { return Outcome { refusal: over_limit } }
   if blocks_left <= allowance { return Outcome { granted: piece } }
 
-  granted = trim.trimmed(piece, choice.start_in(piece, targets), targets, allowance)
+  granted = trim.trimmed(piece, targets, allowance)
   proof if granted.has_all(piece) { pigeonhole(piece.keys(), block => block, granted.keys()) }
   Outcome { granted, cuts: [if room < terms.max_blocks { over_limit } else { too_large }] }
 }

@@ -4,34 +4,49 @@ part routes, proofs/routes, proofs/trim
 import ./choice
 import ./grid { Block, is_connected, touches }
 
+// A piece that's to be cut down to `allowance` blocks. Some of the targets may be outside it.
+pub type Trim { piece: read Set<Block>, start: Block, targets: read Set<Block>, allowance: Size }
+
+spec fn Trim.is_sound(self) -> Bool {
+  is_connected(@piece)
+    and choice.is_start(@start, @piece, @targets)
+    and 1 <= @allowance <= @piece.size
+}
+
 // The block can be reached from `start` in this many steps or fewer, without leaving the piece.
-spec fn is_within(steps: Int, block: Block, start: Block, piece: Set<Block>) -> Bool {
-  if steps <= 0 { return steps == 0 and block == start }
-  is_within(steps - 1, block, start, piece)
-    or (piece.has(block) and any other in piece {
-      touches(other, block) and is_within(steps - 1, other, start, piece)
-    })
+spec fn Trim.is_within(self, steps: Int, block: Block) -> Bool {
+  if steps <= 0 { return steps == 0 and block == @start }
+  @is_within(steps - 1, block)
+    or (@piece.has(block)
+      and any other in @piece { touches(other, block) and @is_within(steps - 1, other) })
 }
 
 // `a` is fewer steps from `start` than `b`, or is as near and listed first.
-spec fn is_nearer(a: Block, b: Block, start: Block, piece: Set<Block>) -> Bool {
+spec fn Trim.is_nearer(self, a: Block, b: Block) -> Bool {
   any steps: Size {
-    is_within(steps, a, start, piece)
-      and not is_within(steps - 1, b, start, piece)
-      and (not is_within(steps, b, start, piece) or grid.comes_before(piece, a, b))
+    @is_within(steps, a)
+      and not @is_within(steps - 1, b)
+      and (not @is_within(steps, b) or grid.comes_before(@piece, a, b))
+  }
+}
+
+// Each of these blocks is nearer than all the rest of the piece.
+spec fn Trim.are_nearest(self, blocks: Set<Block>) -> Bool {
+  @piece.has_all(blocks) and every a in blocks {
+    every b in @piece { blocks.has(b) or @is_nearer(a, b) }
   }
 }
 
 // Targets rank first, most wanted first. The other blocks follow, nearest first.
-spec fn outranks(a: Block, b: Block, start: Block, piece: Set<Block>, targets: Set<Block>) -> Bool {
-  if targets.has(b) { return grid.comes_before(targets, a, b) }
-  targets.has(a) or is_nearer(a, b, start, piece)
+spec fn Trim.outranks(self, a: Block, b: Block) -> Bool {
+  if @targets.has(b) { return grid.comes_before(@targets, a, b) }
+  @targets.has(a) or @is_nearer(a, b)
 }
 
 // These are the piece's best ranked blocks, whether or not they're connected.
-spec fn are_best(blocks: Set<Block>, start: Block, piece: Set<Block>, targets: Set<Block>) -> Bool {
-  piece.has_all(blocks) and every a in blocks {
-    every b in piece { blocks.has(b) or outranks(a, b, start, piece, targets) }
+spec fn Trim.are_best(self, blocks: Set<Block>) -> Bool {
+  @piece.has_all(blocks) and every a in blocks {
+    every b in @piece { blocks.has(b) or @outranks(a, b) }
   }
 }
 
@@ -40,275 +55,243 @@ spec fn borders(block: Block, ground: [Block]) -> Bool {
 }
 
 // The block is the best that borders what's kept.
-spec fn is_next(
-  block: Block,
-  kept: [Block],
-  start: Block,
-  piece: Set<Block>,
-  targets: Set<Block>,
-) -> Bool {
-  piece.has(block) and borders(block, kept) and every other in piece {
-    if other != block and borders(other, kept) { outranks(block, other, start, piece, targets) }
+spec fn Trim.is_next(self, block: Block, kept: [Block]) -> Bool {
+  @piece.has(block) and borders(block, kept) and every other in @piece {
+    if other != block and borders(other, kept) { @outranks(block, other) }
   }
 }
 
 // Each block after the first `from` is the best that borders those before it.
-spec fn is_grown(
-  order: [Block],
-  from: Int,
-  start: Block,
-  piece: Set<Block>,
-  targets: Set<Block>,
-) -> Bool {
-  every at, block in order {
-    at < from or is_next(block, order[..at], start, piece, targets)
-  }
+spec fn Trim.is_grown(self, order: [Block], from: Int) -> Bool {
+  every at, block in order { at < from or @is_next(block, order[..at]) }
 }
 
 // The blocks are the start and the routes that fit, and then what grew from those.
-spec fn is_routed_and_grown(
-  order: Set<Block>,
-  start: Block,
-  piece: Set<Block>,
-  targets: Set<Block>,
-) -> Bool {
+spec fn Trim.is_routed_and_grown(self, order: Set<Block>) -> Bool {
   any from in 1..=order.size {
-    is_routed(order.keys()[..from], order.size, start, piece, targets)
-      and is_grown(order.keys(), from, start, piece, targets)
+    @is_routed(order.keys()[..from]) and @is_grown(order.keys(), from)
   }
 }
 
 // If the best blocks are one piece, these are just those. Otherwise they're routed and grown.
-pub spec fn is_right(
-  kept: Set<Block>,
-  start: Block,
-  piece: Set<Block>,
-  targets: Set<Block>,
-) -> Bool {
+spec fn Trim.is_right(self, kept: Set<Block>) -> Bool {
   opaque
-  (every best: Set<Block> {
-    if best.size == kept.size and are_best(best, start, piece, targets) and is_connected(best) {
-      best == kept
-    }
-  })
-    and (are_best(kept, start, piece, targets) or any order: Set<Block> {
-      order == kept and is_routed_and_grown(order, start, piece, targets)
-    })
+  any best: Set<Block> {
+    best.size == @allowance
+      and @are_best(best)
+      and if is_connected(best) {
+        best == kept
+      } else {
+        any order: Set<Block> { order == kept and @is_routed_and_grown(order) }
+      }
+  }
 }
 
 // Of the piece's targets, only the start is more wanted than this one.
-spec fn is_second(block: Block, start: Block, piece: Set<Block>, targets: Set<Block>) -> Bool {
-  block != start and targets.has(block) and every other in piece {
-    other == start or not grid.comes_before(targets, other, block)
+spec fn Trim.is_second(self, block: Block) -> Bool {
+  block != @start and @targets.has(block) and every other in @piece {
+    other == @start or not grid.comes_before(@targets, other, block)
   }
 }
 
-// Some connected part of the piece has both blocks, and no more than `count` in all.
-spec fn can_hold_both(a: Block, b: Block, piece: Set<Block>, count: Int) -> Bool {
+// Some connected part of the piece has both the start and this block, and is within the allowance.
+spec fn Trim.can_join(self, block: Block) -> Bool {
   any blocks: Set<Block> {
-    blocks.has(a)
-      and blocks.has(b)
-      and piece.has_all(blocks)
+    blocks.has(@start)
+      and blocks.has(block)
+      and @piece.has_all(blocks)
       and is_connected(blocks)
-      and blocks.size <= count
+      and blocks.size <= @allowance
   }
 }
 
-// The second most wanted target isn't given up if any grant of this size could have held it too.
-pub spec fn spares_second(
-  kept: Set<Block>,
-  start: Block,
-  piece: Set<Block>,
-  targets: Set<Block>,
-) -> Bool {
+// The second most wanted target isn't given up if any grant within the allowance could have held it
+// too.
+spec fn Trim.spares_second(self, kept: Set<Block>) -> Bool {
   opaque
-  every block in piece {
-    if is_second(block, start, piece, targets) and can_hold_both(start, block, piece, kept.size) {
-      kept.has(block)
-    }
+  every block in @piece {
+    if @is_second(block) and @can_join(block) { kept.has(block) }
   }
 }
 
 // It follows that a trim with no target but its start keeps just the blocks nearest to that.
-pub proof fn keeps_the_nearest(
-  kept: Set<Block>,
-  start: Block,
-  piece: Set<Block>,
-  targets: Set<Block>,
-) {
-  require is_connected(piece), piece.has(start), 1 <= kept.size <= piece.size
-  require is_right(kept, start, piece, targets)
-  require every block in piece { block == start or not targets.has(block) }
-  claim every a in kept {
-    every b in piece { kept.has(b) or is_nearer(a, b, start, piece) }
+pub proof fn Trim.keeps_the_nearest(self, kept: Set<Block>) {
+  require @is_sound(), @is_right(kept)
+  require every block in @piece { block == @start or not @targets.has(block) }
+  claim @are_nearest(kept)
+
+  prove every best: Set<Block> {
+    if best.size == @allowance and @are_best(best) {
+      best.has(@start) and @are_nearest(best) and is_connected(best)
+    }
+  } by {
+    @best_has_start(best)
+    @nearest_are_connected(best)
   }
 
-  spec fill = nearest(piece, start, kept.size)
-  nearest_are_best(fill, start, piece, targets)
-  nearer_than_the_rest(fill, start, piece)
+  prove any best: Set<Block> { @are_nearest(best) and best == kept } by { unfold @is_right(kept) }
+  prove every best: Set<Block> {
+    if @are_nearest(best) and best == kept { @are_nearest(kept) }
+  }
 }
 
-// Returns `count` of the piece's blocks, in its order. Targets rank first, and then the blocks that
-// are nearest to `start`. If the best blocks aren't one piece, routes join the targets to the start
-// while they fit, and the grant grows from there.
-pub fn trimmed(piece: Set<Block>, start: Block, targets: Set<Block>, count: Size) -> Set<Block> {
-  proved require is_connected(piece), choice.is_start(start, piece, targets)
-  proved require 1 <= count <= piece.size
-  claim result.size == count and result.has(start) and is_connected(result)
+// These are the blocks that the rules give, for a trim of the piece to this size.
+pub spec fn is_trim_of(kept: Set<Block>, piece: Set<Block>, targets: Set<Block>) -> Bool {
+  opaque
+  any trim: Trim {
+    identical(trim.piece, piece)
+      and identical(trim.targets, targets)
+      and trim.allowance == kept.size
+      and trim.is_sound()
+      and kept.has(trim.start)
+      and trim.is_right(kept)
+      and trim.spares_second(kept)
+  }
+}
+
+// Returns `allowance` of the piece's blocks, in its order.
+pub fn trimmed(piece: Set<Block>, targets: Set<Block>, allowance: Size) -> Set<Block> {
+  proved require is_connected(piece), 1 <= allowance <= piece.size
+  claim result.size == allowance and is_connected(result)
   claim grid.is_in_order_of(result.keys(), piece)
-  claim is_right(result, start, piece, targets)
-  claim spares_second(result, start, piece, targets)
+  claim is_trim_of(result, piece, targets)
   claim terminates
 
-  fill = nearest(piece, start, count)
-  kept = around_targets(piece, start, targets, fill)
+  trim = Trim { piece, start: choice.start_in(piece, targets), targets, allowance }
+  kept = trim.kept_blocks()
   ordered = grid.reordered(kept, piece)
   proof stays_connected(kept, ordered)
-  proof is_right_in_any_order(kept, ordered, start, piece, targets)
+  proof trim.is_right_in_any_order(kept, ordered)
   ordered
 }
 
-// Returns as many blocks as `fill` has, in the order that they're taken.
-fn around_targets(
-  piece: Set<Block>,
-  start: Block,
-  targets: Set<Block>,
-  take fill: Set<Block>,
-) -> Set<Block> {
-  proved require is_connected(piece), choice.is_start(start, piece, targets)
-  proved require fill.has(start), piece.has_all(fill), is_nearest_first(fill, start, piece)
-  proved require is_connected(fill)
-  claim result.size == fill.size and result.has(start)
-  claim piece.has_all(result) and is_connected(result)
-  claim is_right(result, start, piece, targets)
-  claim spares_second(result, start, piece, targets)
+// Returns the blocks in the order that they're taken.
+fn Trim.kept_blocks(self) -> Set<Block> {
+  proved require @is_sound()
+  claim result.size == @allowance and result.has(@start)
+  claim @piece.has_all(result) and is_connected(result)
+  claim @is_right(result) and @spares_second(result)
   claim terminates
 
   // If the nearest blocks leave out no target, they're the best, and are known to be one piece.
-  if targets.all(target => fill.has(target) or not piece.has(target)) {
-    proof nearest_are_best(fill, start, piece, targets)
-    proof best_are_right(fill, start, piece, targets)
-    return fill
+  by_distance = @nearest(@allowance)
+  if @targets.all(target => by_distance.has(target) or not @piece.has(target)) {
+    proof @nearest_are_best(by_distance)
+    proof @best_are_right(by_distance)
+    return by_distance
   }
 
-  best = best_ranked(piece, start, targets, fill)
-  proof best_has_start(best, start, piece, targets)
-  if grid.piece_around(best, start).has_all(best) {
-    proof best_are_right(best, start, piece, targets)
+  best = @best_ranked(by_distance)
+  proof @best_has_start(best)
+  if grid.piece_around(best, @start).has_all(best) {
+    proof @best_are_right(best)
     return best
   }
 
   prove not is_connected(best)
-  core = routed(piece, start, targets, fill.size)
+  core = @routed()
   spec routes = core
-  kept = grown(core, piece, start, targets, fill)
+  kept = @grown(core, by_distance)
   prove kept.has_all(routes)
-  proof routes_are_right(kept, best, start, piece, targets)
+  proof @routes_are_right(kept, best)
   kept
 }
 
-// Returns as many blocks as `fill` has: the piece's targets, and then the first of `fill`.
-fn best_ranked(
-  piece: Set<Block>,
-  start: Block,
-  targets: Set<Block>,
-  fill: Set<Block>,
-) -> Set<Block> {
-  proved require piece.has_all(fill), is_nearest_first(fill, start, piece)
-  claim result.size == fill.size and are_best(result, start, piece, targets)
+// Returns the allowance's worth of blocks: the piece's targets, and then the first of
+// `by_distance`.
+fn Trim.best_ranked(self, by_distance: Set<Block>) -> Set<Block> {
+  proved require by_distance.size == @allowance, @is_nearest_first(by_distance)
+  proved require @piece.has_all(by_distance)
+  claim result.size == @allowance and @are_best(result)
 
   var best = Set<Block>()
-  for place, target in targets.keys() {
-    invariant best.size <= fill.size
+  for place, target in @targets.keys() {
+    invariant best.size <= @allowance
     invariant every block: Block {
-      best.has(block) == (piece.has(block) and targets.keys()[..place].has(block))
+      best.has(block) == (@piece.has(block) and @targets.keys()[..place].has(block))
     }
 
-    if best.size == fill.size { return best }
-    if piece.has(target) { best.add(target) }
+    if best.size == @allowance { return best }
+    if @piece.has(target) { best.add(target) }
   }
 
-  for at, block in fill.keys() {
-    invariant best.size <= fill.size
+  for at, block in by_distance.keys() {
+    invariant best.size <= @allowance
     invariant every other: Block {
-      best.has(other) == (piece.has(other) and targets.has(other) or fill.keys()[..at].has(other))
+      best.has(other)
+        == (@piece.has(other) and @targets.has(other) or by_distance.keys()[..at].has(other))
     }
 
-    if best.size == fill.size { break }
+    if best.size == @allowance { break }
     best.add(block)
   }
 
-  proof if best.has_all(fill) { pigeonhole(fill.keys(), block => block, best.keys()) }
-  proof nearer_than_the_rest(fill, start, piece)
+  proof if best.has_all(by_distance) { pigeonhole(by_distance.keys(), block => block, best.keys()) }
+  proof @nearer_than_the_rest(by_distance)
   best
 }
 
-// Adds blocks to the core until it has as many as `fill`. Each is the most wanted target that
-// touches those before it, or else the next of `fill`.
-fn grown(
-  take core: Set<Block>,
-  piece: Set<Block>,
-  start: Block,
-  targets: Set<Block>,
-  fill: Set<Block>,
-) -> Set<Block> {
-  proved require core.has(start), piece.has_all(core), is_connected(core), core.size <= fill.size
-  proved require piece.has_all(fill), is_nearest_first(fill, start, piece)
-  claim result.size == fill.size and piece.has_all(result) and is_connected(result)
+// Adds blocks to the core until it reaches the allowance. Each is the most wanted target that
+// touches those before it, or else the next of `by_distance`.
+fn Trim.grown(self, take core: Set<Block>, by_distance: Set<Block>) -> Set<Block> {
+  proved require core.has(@start), @piece.has_all(core), is_connected(core), core.size <= @allowance
+  proved require by_distance.size == @allowance, @is_nearest_first(by_distance)
+  proved require @piece.has_all(by_distance)
+  claim result.size == @allowance and @piece.has_all(result) and is_connected(result)
   claim result.keys()[..(old core).size] == (old core).keys()
-  claim is_grown(result.keys(), (old core).size, start, piece, targets)
+  claim @is_grown(result.keys(), (old core).size)
   claim terminates
 
   // `in_reach` has the places in `targets` of those that touch what's kept.
   spec first = core
-  var kept = core, in_reach = Heap<Int>(), filled = 0
+  var kept = core, in_reach = Heap<Int>(), used = 0
   for at, block in kept.keys() {
     invariant is_heap(in_reach.items(), is_more_wanted)
-    invariant are_in_reach(in_reach.items(), kept, piece, targets)
-    invariant every place, target in targets.keys() {
-      if piece.has(target)
+    invariant @are_in_reach(in_reach.items(), kept)
+    invariant every place, target in @targets.keys() {
+      if @piece.has(target)
           and not kept.has(target)
           and any other in kept.keys()[..at] { touches(other, target) } {
         in_reach.items().has(place)
       }
     }
 
-    add_targets_around(edit in_reach, block, kept, piece, targets)
+    @add_targets_around(edit in_reach, block, kept)
   }
 
-  while kept.size < fill.size {
-    decreases (fill.size - kept.size, in_reach.size + fill.size - filled)
-    invariant 0 <= filled <= fill.size and kept.size <= fill.size
-    invariant every done in fill.keys()[..filled] { kept.has(done) }
-    invariant piece.has_all(kept) and is_connected(kept)
-    invariant kept.has(start)
+  while kept.size < @allowance {
+    decreases (@allowance - kept.size, in_reach.size + @allowance - used)
+    invariant 0 <= used <= @allowance and kept.size <= @allowance
+    invariant every done in by_distance.keys()[..used] { kept.has(done) }
+    invariant @piece.has_all(kept) and is_connected(kept)
+    invariant kept.has(@start)
       and first.size <= kept.size
       and kept.keys()[..first.size] == first.keys()
-    invariant is_grown(kept.keys(), first.size, start, piece, targets)
+    invariant @is_grown(kept.keys(), first.size)
     invariant is_heap(in_reach.items(), is_more_wanted)
-    invariant are_in_reach(in_reach.items(), kept, piece, targets)
-    invariant has_all_in_reach(in_reach.items(), kept, piece, targets)
+    invariant @are_in_reach(in_reach.items(), kept)
+    invariant @has_all_in_reach(in_reach.items(), kept)
 
-    proof pigeonhole(fill.keys()[..filled], block => block, kept.keys())
+    proof pigeonhole(by_distance.keys()[..used], block => block, kept.keys())
     spec inner = kept
     spec waiting = in_reach.items()
     block = if in_reach.pop(is_more_wanted) is some(place) {
       proof permutation_has_same_items(in_reach.items() + [place], waiting)
-      proof target_is_next(place, waiting, kept, start, piece, targets)
-      targets.key_at(place)
+      proof @target_is_next(place, waiting, kept)
+      @targets.key_at(place)
     } else {
-      proof fill_is_next(fill, filled, kept, start, piece, targets)
-      filled += 1
-      fill.key_at(filled - 1)
+      proof @nearest_is_next(by_distance, used, kept)
+      used += 1
+      by_distance.key_at(used - 1)
     }
 
-    prove kept.has(block) or is_next(block, kept.keys(), start, piece, targets)
+    prove kept.has(block) or @is_next(block, kept.keys())
     if not kept.add(block) { continue }
     prove kept.keys() == inner.keys() + [block]
-    proof grows_by_one(inner, block, kept, first.size, start, piece, targets)
-    add_targets_around(edit in_reach, block, kept, piece, targets)
-    prove are_in_reach(in_reach.items(), kept, piece, targets)
-    prove has_all_in_reach(in_reach.items(), kept, piece, targets)
+    proof @grows_by_one(inner, block, kept, first.size)
+    @add_targets_around(edit in_reach, block, kept)
+    prove @are_in_reach(in_reach.items(), kept)
+    prove @has_all_in_reach(in_reach.items(), kept)
   }
 
   kept
@@ -317,22 +300,16 @@ fn grown(
 fn is_more_wanted(place: Int, other: Int) -> Bool { place < other }
 
 // Adds the place of each target in the piece that touches the block and isn't yet kept.
-fn add_targets_around(
-  edit places: Heap<Int>,
-  block: Block,
-  kept: Set<Block>,
-  piece: Set<Block>,
-  targets: Set<Block>,
-) {
+fn Trim.add_targets_around(self, edit places: Heap<Int>, block: Block, kept: Set<Block>) {
   proved require is_heap(places.items(), is_more_wanted)
   claim is_heap(places.items(), is_more_wanted)
   claim every place: Int {
     places.items().has(place)
       == ((old places).items().has(place)
-        or (0 <= place < targets.size
-          and piece.has(targets.key_at(place))
-          and not kept.has(targets.key_at(place))
-          and touches(block, targets.key_at(place))))
+        or (0 <= place < @targets.size
+          and @piece.has(@targets.key_at(place))
+          and not kept.has(@targets.key_at(place))
+          and touches(block, @targets.key_at(place))))
   }
 
   around = block.neighbors()
@@ -340,46 +317,46 @@ fn add_targets_around(
     invariant every place: Int {
       places.items().has(place)
         == ((old places).items().has(place)
-          or (0 <= place < targets.size
-            and piece.has(targets.key_at(place))
-            and not kept.has(targets.key_at(place))
-            and around[..at].has(targets.key_at(place))))
+          or (0 <= place < @targets.size
+            and @piece.has(@targets.key_at(place))
+            and not kept.has(@targets.key_at(place))
+            and around[..at].has(@targets.key_at(place))))
     }
 
-    place = targets.position(next) else continue
-    if kept.has(next) or not piece.has(next) { continue }
+    place = @targets.position(next) else continue
+    if kept.has(next) or not @piece.has(next) { continue }
     places.push(place, is_more_wanted)
   }
 }
 
 // Returns the `count` blocks that are fewest steps from `start`, nearest first. Equally near ones
 // are in the piece's order.
-fn nearest(piece: Set<Block>, start: Block, count: Size) -> Set<Block> {
-  proved require is_connected(piece), piece.has(start), 1 <= count <= piece.size
-  claim result.size == count and result.has(start) and is_connected(result)
-  claim piece.has_all(result)
-  claim is_nearest_first(result, start, piece)
+fn Trim.nearest(self, count: Size) -> Set<Block> {
+  proved require is_connected(@piece), @piece.has(@start), 1 <= count <= @piece.size
+  claim result.size == count and result.has(@start) and is_connected(result)
+  claim @piece.has_all(result)
+  claim @is_nearest_first(result)
   claim terminates
 
-  var kept = Set.of([start]), ring: List<Block> = [start]
+  var kept = Set.of([@start]), ring: List<Block> = [@start]
   spec var steps = 0
   while kept.size < count {
     decreases count - kept.size
     invariant 0 <= steps < kept.size <= count
-    invariant kept.has(start) and piece.has_all(kept) and is_connected(kept)
-    invariant is_nearest_first(kept, start, piece)
-    invariant if kept.size < count { has_searched(kept, ring, steps, start, piece) }
+    invariant kept.has(@start) and @piece.has_all(kept) and is_connected(kept)
+    invariant @is_nearest_first(kept)
+    invariant if kept.size < count { @has_searched(kept, ring, steps) }
 
     spec inner = kept
     spec last_ring = ring
-    ring = next_ring(piece, kept, ring)
-    proof next_ring_is_further(piece, start, steps, inner, last_ring, ring)
-    proof has_a_way_out(piece, inner, start)
+    ring = @next_ring(kept, ring)
+    proof @next_ring_is_further(steps, inner, last_ring, ring)
+    proof has_a_way_out(@piece, inner, @start)
     prove ring.size > 0
     added = ring.first_items(count - kept.size)
     add_in_order(edit kept, added)
     proof stays_connected(inner, kept)
-    proof stays_nearest_first(inner, ring, added.size, kept, steps, start, piece)
+    proof @stays_nearest_first(inner, ring, added.size, kept, steps)
     spec steps += 1
   }
 
@@ -387,9 +364,9 @@ fn nearest(piece: Set<Block>, start: Block, count: Size) -> Set<Block> {
 }
 
 // Returns the piece's blocks that touch the ring and aren't yet kept, in the piece's order.
-fn next_ring(piece: Set<Block>, kept: Set<Block>, ring: [Block]) -> List<Block> {
-  claim is_next_ring(result, piece, kept, ring)
-  claim grid.is_in_order_of(result, piece)
+fn Trim.next_ring(self, kept: Set<Block>, ring: [Block]) -> List<Block> {
+  claim @is_next_ring(result, kept, ring)
+  claim grid.is_in_order_of(result, @piece)
 
   around = ring.flat_map(block => block.neighbors())
   prove every block in around {
@@ -397,19 +374,22 @@ fn next_ring(piece: Set<Block>, kept: Set<Block>, ring: [Block]) -> List<Block> 
   }
 
   prove every other in ring {
-    every block in piece {
+    every block in @piece {
       if touches(other, block) { other.neighbors().has(block) and around.has(block) }
     }
   }
 
-  found = Set.of(around.filter(block => piece.has(block) and not kept.has(block)))
-  grid.reordered(found, piece).keys()
+  found = Set.of(around.filter(block => @piece.has(block) and not kept.has(block)))
+  grid.reordered(found, @piece).keys()
 }
 
 // This does what `extend` does, which has no claim about the order of what it adds.
 fn add_in_order(edit kept: Set<Block>, blocks: [Block]) {
   proved require every at, block in blocks { not kept.has(block) and not blocks[..at].has(block) }
   claim kept.keys() == (old kept).keys() + blocks
+  claim every block: Block {
+    kept.has(block) == ((old kept).has(block) or blocks.has(block))
+  }
 
   for at, block in blocks {
     invariant kept.keys() == (old kept).keys() + blocks[..at]

@@ -1,10 +1,7 @@
 import ./samples { drawn, written }
 
-// The first target is the start.
-fn left_of(piece: Set<Block>, targets: Str, count: Size) -> Text {
-  trimmed(piece, written(targets).key_at(0), written(targets), count)
-    .map(grid.shown_block)
-    .join(" ")
+fn left_of(piece: Set<Block>, targets: Str, allowance: Size) -> Text {
+  trimmed(piece, written(targets), allowance).map(grid.shown_block).join(" ")
 }
 
 test "equally near blocks are kept as they're listed" {
@@ -32,8 +29,8 @@ test "it can keep just the start, or everything" {
 test "a piece at the edge of the grid can be trimmed" {
   edge = List.filled_by(3, at => Block { column: Int.max_value() - at, row: Int.min_value() })
   targets = Set.of(edge[..each(0..=3)])
-  expect trimmed(Set.of(edge), edge[0], targets, 2).keys() == edge[..2]
-  expect trimmed(Set.of(edge), edge[2], Set.of([edge[2], edge[0]]), 2).keys() == edge[1..]
+  expect trimmed(Set.of(edge), targets, 2).keys() == edge[..2]
+  expect trimmed(Set.of(edge), Set.of([edge[2], edge[0]]), 2).keys() == edge[1..]
 }
 
 test "a target is kept if only a less wanted one joins it to the rest" {
