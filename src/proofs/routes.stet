@@ -118,35 +118,6 @@ proof fn stays_on_one_side(path: [Block], side: Set<Block>) {
   if path.size > 1 { stays_on_one_side(path[..path.size - 1], side) }
 }
 
-spec fn Trim.those_within(self, steps: Int, ground: Set<Block>) -> Set<Block> {
-  claim every block: Block {
-    result.has(block) == (ground.has(block) and @is_within(steps, block))
-  }
-
-  var found = ground
-  found.retain(block => @is_within(steps, block))
-  found
-}
-
-// Each further step reaches another block of connected ground, until it has reached them all.
-proof fn Trim.each_step_reaches_more(self, steps: Int, ground: Set<Block>) {
-  require 0 <= steps < ground.size, ground.has(@start), @piece.has_all(ground), is_connected(ground)
-  claim @those_within(steps, ground).size > steps
-  decreases steps
-
-  spec reached = @those_within(steps, ground)
-  @stays_within(0, steps, @start)
-  if steps == 0 { return }
-  @each_step_reaches_more(steps - 1, ground)
-  spec inner = @those_within(steps - 1, ground)
-  prove reached.has_all(inner)
-  pigeonhole(inner.keys(), block => block, reached.keys())
-  if inner.size < ground.size {
-    has_a_way_out(ground, inner, @start)
-    prove any block in reached { not inner.has(block) }
-  }
-}
-
 proof fn Trim.route_closes_in(self, route: [Block], at: Int, steps: Int) {
   require 0 <= at < route.size, @is_within(steps, route[0])
   require every next in 1..route.size { @leads_back(route[next - 1], route[next]) }
