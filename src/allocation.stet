@@ -7,11 +7,17 @@ import ./grid { Block, is_connected }
 import ./outcomes { Outcome }
 import ./priority
 import ./release { Application, Release, Terms }
-import ./verdict
+import ./verdict { Holding }
 
-// The remainder is the ground that was still open to the application when its turn came. Whatever
-// the outcome doesn't grant of it is left for later applicants.
-pub data Decision { application: Application, remainder: ProofOnly<Set<Block>>, outcome: Outcome }
+// The remainder is the ground that was still open to the application when its turn came, and the
+// holding is where its company stood then. Whatever the outcome doesn't grant of the remainder is
+// left for later applicants.
+pub data Decision {
+  application: Application,
+  remainder: ProofOnly<Set<Block>>,
+  holding: ProofOnly<Holding>,
+  outcome: Outcome,
+}
 
 pub spec fn Decision.grants(self, block: Block) -> Bool { @outcome.granted.has(block) }
 
@@ -83,17 +89,16 @@ spec fn granted_to(company: Str, decisions: [Decision]) -> Int {
 spec fn follows_the_rules(terms: Terms, earlier: [Decision], decision: Decision) -> Bool {
   Decision { application, outcome, .. } = decision
   remainder = decision.remainder
-  company = terms.companies.get(application.company) else return false
-  held = company.already_held + granted_to(application.company, earlier)
+  holding = decision.holding
   has_the_open_ground(terms, earlier, decision)
-    and outcomes.is_right(outcome, terms, application, remainder, held, company.holding_limit)
-    and outcomes.is_lawful(outcome, terms, remainder, held, company.holding_limit)
+    and has_the_true_holding(terms, earlier, decision)
+    and outcomes.is_right(outcome, terms, application, remainder, holding)
+    and outcomes.is_lawful(outcome, terms, remainder, holding)
     and grid.is_in_order_of(remainder.keys(), application.blocks)
     and outcomes.is_in_order_of(outcome, application.blocks)
-    and (if outcome.is_held_to_limit() { held + remainder.size > company.holding_limit })
+    and (if outcome.is_held_to_limit() { holding.held + remainder.size > holding.limit })
     and if application.accept_part {
-      outcome.refusal is none
-        or not outcomes.has_a_lawful_part(remainder, terms, held, company.holding_limit)
+      outcome.refusal is none or not outcomes.has_a_lawful_part(remainder, terms, holding)
     } else {
       outcome.cuts.size == 0
     }
@@ -106,6 +111,13 @@ spec fn has_the_open_ground(terms: Terms, earlier: [Decision], decision: Decisio
         and not terms.excluded.has(block)
         and every other in earlier { not other.grants(block) })
   }
+}
+
+spec fn has_the_true_holding(terms: Terms, earlier: [Decision], decision: Decision) -> Bool {
+  name = decision.application.company
+  company = terms.companies.get(name) else return false
+  decision.holding.held == company.already_held + granted_to(name, earlier)
+    and decision.holding.limit == company.holding_limit
 }
 
 // Decides every application. It fails, and awards nothing, if the records have a `release.Problem`.
@@ -164,11 +176,12 @@ fn Allocation.decide(edit self, application: Application) {
   prove remainder.size <= application.blocks.count(block => not @terms.excluded.has(block))
   company = @terms.companies[application.company]
   granted = @granted_by_company.get(application.company) else 0
-  held = company.already_held + granted
+  holding = Holding { held: company.already_held + granted, limit: company.holding_limit }
   decision = Decision {
     application,
     remainder: proof_only(remainder),
-    outcome: outcomes.outcome_for(@terms, application, remainder, held, company.holding_limit),
+    holding: proof_only(holding),
+    outcome: outcomes.outcome_for(@terms, application, remainder, holding),
   }
 
   proof outcomes.order_carries_over(decision.outcome, decision.remainder, application.blocks)

@@ -78,17 +78,7 @@ pub fn award(release: Release) -> Awards {
     decision => decision.outcome.refusal is none,
   )
   told = notices.by_company(decided)
-  prove every company, own in told {
-    are_own(own, company, release)
-      and are_by_priority(own.map(notice => notice.application), release)
-  } by {
-    selection_keeps_priority(
-      decided.decisions,
-      release,
-      decision => decision.application.company == company,
-    )
-  }
-
+  proof notices_are_own_and_in_order(told, decided.decisions, release)
   Awards { grants: grants_of(decided), notices: told }
 }
 

@@ -5,7 +5,7 @@ import ./choice
 import ./grid { Block }
 import ./release { Application, Terms }
 import ./trim
-import ./verdict { OverHoldingLimit, Refusal, TooLarge }
+import ./verdict { Holding, Refusal, TooLarge }
 
 // A refusal grants nothing. A partial grant has cuts, which say why it couldn't be whole.
 pub data Outcome { granted: Set<Block> = Set(), refusal: Refusal? = none, cuts: List<Refusal> = [] }
@@ -23,12 +23,11 @@ pub spec fn is_lawful(
   outcome: Outcome,
   terms: Terms,
   remainder: Set<Block>,
-  held: Int,
-  holding_limit: Int,
+  holding: Holding,
 ) -> Bool {
   Outcome { granted, refusal, cuts } = outcome
   if refusal is not none { return granted.size == 0 and cuts.size == 0 }
-  verdict.is_right(none, terms, granted, held, holding_limit)
+  verdict.is_right(none, terms, granted, holding)
     and remainder.has_all(granted)
     and granted.size <= remainder.size
     and (cuts.size == 0) == granted.has_all(remainder)
@@ -52,15 +51,10 @@ pub proof fn order_carries_over(outcome: Outcome, remainder: Set<Block>, list: S
 }
 
 // Some of the remainder could be granted, however it was chosen.
-pub spec fn has_a_lawful_part(
-  remainder: Set<Block>,
-  terms: Terms,
-  held: Int,
-  holding_limit: Int,
-) -> Bool {
+pub spec fn has_a_lawful_part(remainder: Set<Block>, terms: Terms, holding: Holding) -> Bool {
   opaque
   any blocks: Set<Block> {
-    remainder.has_all(blocks) and verdict.is_right(none, terms, blocks, held, holding_limit)
+    remainder.has_all(blocks) and verdict.is_right(none, terms, blocks, holding)
   }
 }
 
@@ -70,13 +64,12 @@ pub spec fn is_right(
   terms: Terms,
   application: Application,
   remainder: Set<Block>,
-  held: Int,
-  holding_limit: Int,
+  holding: Holding,
 ) -> Bool {
   opaque
   any whole: Refusal? {
-    verdict.is_right(whole, terms, remainder, held, holding_limit)
-      and follows_from(whole, outcome, terms, application, remainder, held, holding_limit)
+    verdict.is_right(whole, terms, remainder, holding)
+      and follows_from(whole, outcome, terms, application, remainder, holding)
   }
 }
 
@@ -87,8 +80,7 @@ spec fn follows_from(
   terms: Terms,
   application: Application,
   remainder: Set<Block>,
-  held: Int,
-  holding_limit: Int,
+  holding: Holding,
 ) -> Bool {
   refusal = whole else return outcome.refusal is none and identical(outcome.granted, remainder)
   pieces = if refusal is :split(split) { split.pieces[..] } else { [remainder] }
@@ -102,8 +94,7 @@ spec fn follows_from(
   any at, piece in pieces {
     choice.is_best(at, pieces, application.targets, terms.min_blocks)
       and is_fitted(
-        outcome.granted, outcome.refusal, trims, terms, piece, application.targets, held,
-        holding_limit,
+        outcome.granted, outcome.refusal, trims, terms, piece, application.targets, holding,
       )
   }
 }
@@ -116,79 +107,70 @@ spec fn is_fitted(
   terms: Terms,
   piece: Set<Block>,
   targets: Set<Block>,
-  held: Int,
-  holding_limit: Int,
+  holding: Holding,
 ) -> Bool {
-  room = holding_limit - held
-  if room < terms.min_blocks {
-    return refusal is some(reason) and is_the_limit(reason, terms, piece.size, held, holding_limit)
+  room_left = holding.limit - holding.held
+  if room_left < terms.min_blocks {
+    return refusal is some(reason) and is_the_limit(reason, terms, piece.size, holding)
   }
 
   refusal is none
     and piece.has_all(granted)
-    and granted.size == min(piece.size, min(terms.max_blocks, room))
+    and granted.size == min(piece.size, min(terms.max_blocks, room_left))
     and if granted.size == piece.size {
       trims.size == 0
     } else {
       trims.size == 1
-        and is_the_limit(trims[0], terms, piece.size, held, holding_limit)
+        and is_the_limit(trims[0], terms, piece.size, holding)
         and trim.is_trim_of(granted, piece, targets)
     }
 }
 
 // The reason names the tighter of the two limits, and a piece of this size is over it.
-spec fn is_the_limit(
-  reason: Refusal,
-  terms: Terms,
-  size: Int,
-  held: Int,
-  holding_limit: Int,
-) -> Bool {
-  is_short_of_room = held + terms.max_blocks > holding_limit
+spec fn is_the_limit(reason: Refusal, terms: Terms, size: Int, holding: Holding) -> Bool {
+  is_short_of_room = holding.held + terms.max_blocks > holding.limit
   match reason {
     :too_large(why) =>
       not is_short_of_room and why.blocks_left == size > terms.max_blocks == why.max_blocks
     :over_holding_limit(why) => is_short_of_room
-      and held + size > holding_limit
+      and holding.held + size > holding.limit
       and why.blocks_left == size
-      and why.held == held
-      and why.holding_limit == holding_limit
+      and why.held == holding.held
+      and why.holding_limit == holding.limit
     else => false
   }
 }
 
-// `held` is the number of blocks that the company holds when the application's turn comes.
 pub fn outcome_for(
   terms: Terms,
   application: Application,
   take remainder: Set<Block>,
-  held: Size,
-  holding_limit: Size,
+  holding: Holding,
 ) -> Outcome {
-  claim is_right(result, terms, application, remainder, held, holding_limit)
-  claim is_lawful(result, terms, remainder, held, holding_limit)
+  claim is_right(result, terms, application, remainder, holding)
+  claim is_lawful(result, terms, remainder, holding)
   claim is_in_order_of(result, remainder)
-  claim if result.is_held_to_limit() { held + remainder.size > holding_limit }
+  claim if result.is_held_to_limit() { holding.held + remainder.size > holding.limit }
 
   // Nobody gets a part that they didn't agree to, or goes without one that they could have had.
   claim application.accept_part or result.cuts.size == 0
   claim if application.accept_part and result.refusal is not none {
-    not has_a_lawful_part(remainder, terms, held, holding_limit)
+    not has_a_lawful_part(remainder, terms, holding)
   }
 
-  refusal = verdict.refusal_for(terms, remainder, held, holding_limit)
+  refusal = verdict.refusal_for(terms, remainder, holding)
     else return Outcome { granted: remainder }
   if not application.accept_part { return Outcome { refusal } }
 
   spec ground = remainder
   pieces = if refusal is :split(split) { split.pieces[..] } else { [remainder][..] }
-  proof a_lawful_part_needs_a_piece(pieces, ground, terms, held, holding_limit)
+  proof a_lawful_part_needs_a_piece(pieces, ground, terms, holding)
   piece = choice.best_piece(pieces, application.targets, terms.min_blocks)
     else return Outcome { refusal }
   prove grid.is_piece_of(piece, ground) and grid.is_in_order_of(piece.keys(), ground)
   proof pigeonhole(piece.keys(), block => block, ground.keys())
   prove if refusal is :split(_) { not piece.has_all(ground) }
-  var outcome = fit_to_limits(terms, piece, application.targets, held, holding_limit)
+  var outcome = fit_to_limits(terms, piece, application.targets, holding)
   proof grid.order_is_kept(outcome.granted, piece, ground)
   if outcome.refusal is none and refusal is :split(_) { outcome.cuts.insert(0, refusal) }
   outcome
@@ -199,26 +181,22 @@ fn fit_to_limits(
   terms: Terms,
   piece: Set<Block>,
   targets: Set<Block>,
-  held: Size,
-  holding_limit: Size,
+  holding: Holding,
 ) -> Outcome {
   proved require grid.is_connected(piece), piece.size >= terms.min_blocks
-  claim is_fitted(
-    result.granted, result.refusal, result.cuts, terms, piece, targets, held, holding_limit,
-  )
-  claim is_lawful(result, terms, piece, held, holding_limit)
+  claim is_fitted(result.granted, result.refusal, result.cuts, terms, piece, targets, holding)
+  claim is_lawful(result, terms, piece, holding)
   claim grid.is_in_order_of(result.granted.keys(), piece)
 
   blocks_left = piece.size
-  over_limit = Refusal.over_holding_limit(OverHoldingLimit { blocks_left, held, holding_limit })
+  over_limit = holding.too_full_for(blocks_left)
   too_large = Refusal.too_large(TooLarge { blocks_left, max_blocks: terms.max_blocks })
 
-  room = holding_limit - held
-  allowance = min(terms.max_blocks, room)
+  allowance = min(terms.max_blocks, holding.room_left())
   if allowance < terms.min_blocks { return Outcome { refusal: over_limit } }
   if blocks_left <= allowance { return Outcome { granted: piece } }
 
   granted = trim.trimmed(piece, targets, allowance)
   proof if granted.has_all(piece) { pigeonhole(piece.keys(), block => block, granted.keys()) }
-  Outcome { granted, cuts: [if room < terms.max_blocks { over_limit } else { too_large }] }
+  Outcome { granted, cuts: [if allowance < terms.max_blocks { over_limit } else { too_large }] }
 }

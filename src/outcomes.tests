@@ -1,6 +1,6 @@
 import random
 import ./samples { drawn, filed, terms_with, written }
-import ./verdict { Split, TooSmall }
+import ./verdict { OverHoldingLimit, Split, TooSmall }
 
 // The application accepts part. A grant has 2 to 4 blocks, and a company may hold 10.
 fn judge(picture: Str, held: Size = 0, targets: Str = "") -> Outcome {
@@ -10,7 +10,10 @@ fn judge(picture: Str, held: Size = 0, targets: Str = "") -> Outcome {
     targets: written(targets),
   }
 
-  outcome_for(terms_with(min_blocks: 2, max_blocks: 4), application, drawn(picture), held, 10)
+  outcome_for(terms_with(min_blocks: 2, max_blocks: 4), application, drawn(picture), Holding {
+    held,
+    limit: 10,
+  })
 }
 
 fn split(first: Str, second: Str) -> Refusal {
@@ -76,7 +79,7 @@ test "the second target is kept whenever some lawful grant could hold the first 
   application = Application { ..filed("A1", 0, ""), blocks, accept_part: true, targets }
   terms = terms_with(max_blocks: 1 + rng.below(8))
   room = 1 + rng.below(12)
-  granted = outcome_for(terms, application, blocks, 0, room).granted
+  granted = outcome_for(terms, application, blocks, Holding { held: 0, limit: room }).granted
   expect granted.is_empty() == blocks.is_empty()
 
   piece = grid.pieces(blocks).first_where(each => each.has_any(granted)) else return

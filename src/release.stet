@@ -23,7 +23,8 @@ pub data Terms {
 // Both are numbers of blocks. What a company holds from earlier releases counts toward its limit.
 pub data Company { holding_limit: Size, already_held: Size = 0 }
 
-// How many blocks the company may be granted. It's negative if the company is already over.
+// How many blocks the company may be granted in the whole release, so its room before any grant.
+// It's negative if the company is already over its limit.
 pub fn Company.room(self) -> Int { @holding_limit - @already_held }
 
 // The order of `blocks` and of `targets` counts, though `==` ignores it. So remove one by `retain`,

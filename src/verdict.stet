@@ -19,20 +19,30 @@ pub data TooSmall { blocks_left: Size, min_blocks: Size }
 pub data TooLarge { blocks_left: Size, max_blocks: Size }
 pub data OverHoldingLimit { blocks_left: Size, held: Size, holding_limit: Size }
 
+// Where a company stands when one of its applications has its turn. `held` counts the blocks that
+// it held before the release, and those that it has been granted since.
+pub data Holding { held: Size, limit: Size }
+
+// It's negative if the company is already over its limit.
+pub fn Holding.room_left(self) -> Int { @limit - @held }
+
+pub fn Holding.too_full_for(self, blocks_left: Size) -> Refusal {
+  :over_holding_limit(OverHoldingLimit { blocks_left, held: @held, holding_limit: @limit })
+}
+
 // A verdict is right if it grants a remainder that meets every condition, or else gives the first
-// reason that's true. `held` is the number of blocks that the company holds when its turn comes.
+// reason that's true.
 pub spec fn is_right(
   verdict: Refusal?,
   terms: Terms,
   remainder: Set<Block>,
-  held: Int,
-  holding_limit: Int,
+  holding: Holding,
 ) -> Bool {
   size = remainder.size
   is_one_piece = size > 0 and is_connected(remainder)
   is_of_legal_size = terms.min_blocks <= size <= terms.max_blocks
   match verdict {
-    none => is_one_piece and is_of_legal_size and held + size <= holding_limit
+    none => is_one_piece and is_of_legal_size and holding.held + size <= holding.limit
     some(:nothing_left) => size == 0
     some(:split(why)) => size > 0
       and not is_connected(remainder)
@@ -44,21 +54,16 @@ pub spec fn is_right(
       is_one_piece and why.blocks_left == size > terms.max_blocks == why.max_blocks
     some(:over_holding_limit(why)) => is_one_piece
       and is_of_legal_size
-      and held + size > holding_limit
+      and holding.held + size > holding.limit
       and why.blocks_left == size
-      and why.held == held
-      and why.holding_limit == holding_limit
+      and why.held == holding.held
+      and why.holding_limit == holding.limit
   }
 }
 
 // Returns none if the whole remainder can be granted.
-pub fn refusal_for(
-  terms: Terms,
-  remainder: Set<Block>,
-  held: Size,
-  holding_limit: Size,
-) -> Refusal? {
-  claim is_right(result, terms, remainder, held, holding_limit)
+pub fn refusal_for(terms: Terms, remainder: Set<Block>, holding: Holding) -> Refusal? {
+  claim is_right(result, terms, remainder, holding)
 
   blocks_left = remainder.size
   if blocks_left == 0 { return :nothing_left }
@@ -73,9 +78,6 @@ pub fn refusal_for(
     return :too_large(TooLarge { blocks_left, max_blocks: terms.max_blocks })
   }
 
-  if held + blocks_left > holding_limit {
-    return :over_holding_limit(OverHoldingLimit { blocks_left, held, holding_limit })
-  }
-
+  if blocks_left > holding.room_left() { return holding.too_full_for(blocks_left) }
   none
 }

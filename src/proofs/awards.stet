@@ -26,3 +26,27 @@ proof fn selection_keeps_priority(
     any filed in release.applications { identical(filed, decision.application) }
   }
 }
+
+proof fn notices_are_own_and_in_order(
+  told: Map<Text, List<Notice>>,
+  decisions: [Decision],
+  release: Release,
+) {
+  spec considered = decisions.map(decision => decision.application)
+
+  require is_permutation(considered, release.applications),
+    faults.has_distinct_ids(release.applications)
+  require priority.is_in_priority_order(considered, release.ballots)
+  require notices.are_addressed_rightly(told, decisions)
+
+  claim every company, own in told { are_own(own, company, release) }
+  claim every company, own in told {
+    are_by_priority(own.map(notice => notice.application), release)
+  } by {
+    selection_keeps_priority(
+      decisions,
+      release,
+      decision => decision.application.company == company,
+    )
+  }
+}

@@ -5,16 +5,15 @@ proof fn a_lawful_part_needs_a_piece(
   pieces: [Set<Block>],
   remainder: Set<Block>,
   terms: Terms,
-  held: Int,
-  holding_limit: Int,
+  holding: Holding,
 ) {
   require every piece in pieces { grid.is_clean_cut(remainder, piece) }
   require every block in remainder {
     any piece in pieces { piece.has(block) }
   }
 
-  claim if has_a_lawful_part(remainder, terms, held, holding_limit) {
-    held + terms.min_blocks <= holding_limit
+  claim if has_a_lawful_part(remainder, terms, holding) {
+    holding.held + terms.min_blocks <= holding.limit
       and any piece in pieces { piece.size >= terms.min_blocks }
   }
 
