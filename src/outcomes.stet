@@ -82,19 +82,19 @@ spec fn follows_from(
   remainder: Set<Block>,
   holding: Holding,
 ) -> Bool {
-  refusal = whole else return outcome.refusal is none and identical(outcome.granted, remainder)
-  pieces = if refusal is :split(split) { split.pieces[..] } else { [remainder] }
+  reason = whole else return outcome.refusal is none and identical(outcome.granted, remainder)
+  pieces = if reason is :split(split) { split.pieces[..] } else { [remainder] }
   if not application.accept_part or every piece in pieces { piece.size < terms.min_blocks } {
     return identical(outcome.refusal, whole)
   }
 
-  is_cut_as_split = refusal is :split(_) and outcome.refusal is none
+  is_cut_as_split = reason is :split(_) and outcome.refusal is none
   if is_cut_as_split and not identical(outcome.cuts.first(), whole) { return false }
-  trims = outcome.cuts[if is_cut_as_split { 1 } else { 0 }..]
+  limit_cuts = outcome.cuts[if is_cut_as_split { 1 } else { 0 }..]
   any at, piece in pieces {
     choice.is_best(at, pieces, application.targets, terms.min_blocks)
       and is_fitted(
-        outcome.granted, outcome.refusal, trims, terms, piece, application.targets, holding,
+        outcome.granted, outcome.refusal, limit_cuts, terms, piece, application.targets, holding,
       )
   }
 }
@@ -103,7 +103,7 @@ spec fn follows_from(
 spec fn is_fitted(
   granted: Set<Block>,
   refusal: Refusal?,
-  trims: [Refusal],
+  cuts: [Refusal],
   terms: Terms,
   piece: Set<Block>,
   targets: Set<Block>,
@@ -118,10 +118,10 @@ spec fn is_fitted(
     and piece.has_all(granted)
     and granted.size == min(piece.size, min(terms.max_blocks, room_left))
     and if granted.size == piece.size {
-      trims.size == 0
+      cuts.size == 0
     } else {
-      trims.size == 1
-        and is_the_limit(trims[0], terms, piece.size, holding)
+      cuts.size == 1
+        and is_the_limit(cuts[0], terms, piece.size, holding)
         and trim.is_trim_of(granted, piece, targets)
     }
 }
@@ -158,21 +158,22 @@ pub fn outcome_for(
     not has_a_lawful_part(remainder, terms, holding)
   }
 
-  refusal = verdict.refusal_for(terms, remainder, holding)
+  // The reason becomes the refusal if nothing is granted. Otherwise a split becomes the first cut.
+  reason = verdict.reason_against(terms, remainder, holding)
     else return Outcome { granted: remainder }
-  if not application.accept_part { return Outcome { refusal } }
+  if not application.accept_part { return Outcome { refusal: reason } }
 
   spec ground = remainder
-  pieces = if refusal is :split(split) { split.pieces[..] } else { [remainder][..] }
+  pieces = if reason is :split(split) { split.pieces[..] } else { [remainder][..] }
   proof a_lawful_part_needs_a_piece(pieces, ground, terms, holding)
   piece = choice.best_piece(pieces, application.targets, terms.min_blocks)
-    else return Outcome { refusal }
+    else return Outcome { refusal: reason }
   prove grid.is_piece_of(piece, ground) and grid.is_in_order_of(piece.keys(), ground)
   proof pigeonhole(piece.keys(), block => block, ground.keys())
-  prove if refusal is :split(_) { not piece.has_all(ground) }
+  prove if reason is :split(_) { not piece.has_all(ground) }
   var outcome = fit_to_limits(terms, piece, application.targets, holding)
   proof grid.order_is_kept(outcome.granted, piece, ground)
-  if outcome.refusal is none and refusal is :split(_) { outcome.cuts.insert(0, refusal) }
+  if outcome.refusal is none and reason is :split(_) { outcome.cuts.insert(0, reason) }
   outcome
 }
 

@@ -24,13 +24,13 @@ pub fn text_of(awards: Awards) -> Text {
 fn add_notice(edit report: Text, notice: Notice) {
   result = match notice.refusal {
     none => "granted {counted(notice.granted.size)}"
-    some(refusal) => "refused, because {reason(refusal)}"
+    some(refusal) => "refused, because {explained(refusal)}"
   }
 
   report.add("  {shown_id(notice.application)}: {result}\n")
   if notice.refusal is some(refusal) { add_pieces(edit report, refusal) }
   for cut in notice.cuts {
-    report.add("    cut, because {reason(cut)}\n")
+    report.add("    cut, because {explained(cut)}\n")
     add_pieces(edit report, cut)
   }
 
@@ -42,13 +42,13 @@ fn add_notice(edit report: Text, notice: Notice) {
   for fate, blocks in blocks_by_fate { report.add("    {described(fate)}: {listed(blocks)}\n") }
 }
 
-fn add_pieces(edit report: Text, refusal: Refusal) {
-  :split(split) = refusal else return
+fn add_pieces(edit report: Text, reason: Refusal) {
+  :split(split) = reason else return
   for piece in split.pieces { report.add("    piece: {listed(piece)}\n") }
 }
 
-fn reason(refusal: Refusal) -> Text {
-  match refusal {
+fn explained(reason: Refusal) -> Text {
+  match reason {
     :nothing_left => "none of its blocks were open"
     :split(why) => "what was left is in {why.pieces.size} pieces"
     :too_small(why) => "it had {counted(why.blocks_left)} left, and the minimum is {why.min_blocks}"

@@ -3,8 +3,8 @@ import json { Json }
 import ./grid { Block, is_connected }
 import ./release { Terms }
 
-// Why a remainder can't be kept. If several reasons apply, the first in this list is recorded.
-// A partial grant's cuts have the same form.
+// Why a remainder can't be kept whole: the reason for a refusal, or for one of a partial grant's
+// cuts. If several reasons apply to a refusal, the first in this list is recorded.
 pub type Refusal =
   | nothing_left
   | split(Split)
@@ -62,7 +62,7 @@ pub spec fn is_right(
 }
 
 // Returns none if the whole remainder can be granted.
-pub fn refusal_for(terms: Terms, remainder: Set<Block>, holding: Holding) -> Refusal? {
+pub fn reason_against(terms: Terms, remainder: Set<Block>, holding: Holding) -> Refusal? {
   claim is_right(result, terms, remainder, holding)
 
   blocks_left = remainder.size

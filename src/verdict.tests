@@ -2,7 +2,10 @@ import ./samples { drawn, terms_with }
 
 // A grant has 2 to 4 blocks, and a company may hold 10.
 fn judge(picture: Str, held: Size = 0) -> Refusal? {
-  refusal_for(terms_with(min_blocks: 2, max_blocks: 4), drawn(picture), Holding { held, limit: 10 })
+  reason_against(terms_with(min_blocks: 2, max_blocks: 4), drawn(picture), Holding {
+    held,
+    limit: 10,
+  })
 }
 
 test "the size limits include both ends" {
@@ -31,7 +34,7 @@ test "a refusal's JSON names its reason and its numbers" {
 
 test "the first reason that applies is recorded" {
   expect judge("", held: 11) == :nothing_left
-  expect refusal_for(terms_with(min_blocks: 3), drawn("#.#"), Holding { held: 0, limit: 10 })
+  expect reason_against(terms_with(min_blocks: 3), drawn("#.#"), Holding { held: 0, limit: 10 })
     is some(:split(_))
   expect judge("###.###", held: 10) is some(:split(_))
   expect judge("#", held: 10) is some(:too_small(_))

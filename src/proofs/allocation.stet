@@ -1,8 +1,8 @@
 part of allocation
 
-// An application is over its company's limit only if the company had asked for more than it may
-// hold.
-proof fn refused_means_over_asked(allocation: Allocation, release: Release, rank: Int) {
+// An application is refused or cut for the holding limit only if its company had asked for more
+// than it may hold.
+proof fn held_to_limit_means_over_asked(allocation: Allocation, release: Release, rank: Int) {
   spec considered = allocation.decisions.map(decision => decision.application)
 
   require identical(allocation.terms, release.terms),
@@ -71,6 +71,6 @@ proof fn limits_are_drawn_for(allocation: Allocation, release: Release) {
       faults.share_a_limit(later.application, later.application, release)
     }
   } by {
-    refused_means_over_asked(allocation, release, rank)
+    held_to_limit_means_over_asked(allocation, release, rank)
   }
 }
