@@ -1,5 +1,5 @@
 import ./release { Company }
-import ./samples { drawn, filed, terms_with }
+import ./samples { blocks_of, filed, terms_with }
 
 fn decided(
   take applications: List<Application>,
@@ -9,7 +9,7 @@ fn decided(
 }
 
 fn Decision.is_grant_of(self, id: Str, picture: Str) -> Bool {
-  @application.id == id and @outcome == Outcome { granted: drawn(picture) }
+  @application.id == id and @outcome == Outcome { granted: blocks_of(picture) }
 }
 
 test "a release with no applications has no decisions" { expect decided([]).is_empty() }

@@ -5,7 +5,7 @@ import ./notices { Fate, Holder, Miss }
 import ./outcomes { Outcome }
 import ./release { Application, Company, Terms }
 import ./report
-import ./samples { filed, terms_with }
+import ./samples { as_list, blocks_of, filed, one_day, terms_with }
 import ./verdict { OverHoldingLimit, Refusal, Split, TooLarge, TooSmall }
 
 type Applicant = acme | boreal | cobalt
@@ -74,7 +74,7 @@ fn World.queue(self) -> List<Application> {
   var queue = List<(Int, u8, Application)>()
   for at, slot in @filings {
     filing = slot else continue
-    filed_at = Timestamp.from_nanos(filing.day * 86_400_000_000_000)
+    filed_at = Timestamp.from_nanos(filing.day * one_day)
     application = Application {
       id: "E{at}",
       company: filing.by.name,
@@ -279,16 +279,11 @@ test "matches the model on ragged ground, where everyone accepts part" (seed: u3
   most_targets = each(3, 8, 36)
   var rng = random.new(seed), queue = List<Application>()
   for day, id in ["A1", "B1", "A2", "B2"] {
-    var blocks = samples.drawn("######/".repeat(6)).keys().filter(_ => rng.below(3) > 0)
+    var blocks = blocks_of("######/".repeat(6)).keys().filter(_ => rng.below(3) > 0)
     rng.shuffle(edit blocks)
-    targets = Set.of(blocks.first_items(rng.below(most_targets + 1)))
+    targets = as_list(blocks.first_items(rng.below(most_targets + 1)))
     rng.shuffle(edit blocks)
-    queue.push(Application {
-      ..filed(id, day, ""),
-      blocks: Set.of(blocks),
-      accept_part: true,
-      targets,
-    })
+    queue.push(filed(id, day, as_list(blocks), accept_part: true, targets: targets))
   }
 
   min_blocks = 1 + rng.below(3)
@@ -336,7 +331,7 @@ test "no draw is skipped among any three small filings" {
     for pick in 0..choices.size.pow(3) {
       applications = List.filled_by(3, at => {
         (company, time, picture) = choices[pick / choices.size.pow(at) % choices.size]
-        Application { ..filed("{company}{at}", time, picture), accept_part }
+        filed("{company}{at}", time, picture, accept_part: accept_part)
       })
 
       // This breaks a company's ties the opposite way from their ids.
@@ -346,7 +341,7 @@ test "no draw is skipped among any three small filings" {
   }
 }
 
-fn shown(block: Block) -> Text { "({block.column},{block.row})" }
+fn shown(block: Block) -> Text { as_list([block]) }
 
 test "every list in the report is in the order of the JSON that was filed" (world: World) {
   release = world.release(_ => true)

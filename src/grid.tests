@@ -1,18 +1,18 @@
-import ./samples { drawn }
+import ./samples { blocks_of }
 
-test "no ground has no pieces" { expect pieces(drawn("")).is_empty() }
+test "no ground has no pieces" { expect pieces(blocks_of("")).is_empty() }
 
 test "a ring is one piece" {
-  expect pieces(drawn("###/#.#/###")) == [drawn("###/#.#/###")]
+  expect pieces(blocks_of("###/#.#/###")) == [blocks_of("###/#.#/###")]
 }
 
 test "a corner doesn't connect" {
-  expect pieces(drawn("#./.#")) == [drawn("#"), drawn("../.#")]
+  expect pieces(blocks_of("#./.#")) == [blocks_of("#"), blocks_of("../.#")]
 }
 
 test "arms that only meet in the last row are one piece" {
-  expect pieces(drawn("#.#.#/#.#../###.#"))
-    == [drawn("#.#/#.#/###"), drawn("....#"), drawn("//....#")]
+  expect pieces(blocks_of("#.#.#/#.#../###.#"))
+    == [blocks_of("#.#/#.#/###"), blocks_of("....#"), blocks_of("//....#")]
 }
 
 test "the grid doesn't wrap around at its edges" {

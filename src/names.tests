@@ -4,7 +4,7 @@ import ./awards { Awards }
 import ./grid { Block }
 import ./release { Application, Company, Problem, Release, Terms }
 import ./report
-import ./samples { filed }
+import ./samples { filed, one_day }
 
 // Pieces of names, of the report's own wording, and of what can't be seen.
 table Fragment | text: Str {
@@ -79,10 +79,7 @@ fn expect_name(line: Str, before: Str, name: Str, after: Str) -> Text {
 fn expect_report_reads_back(id: Str, company: Str) {
   var terms = Terms { min_blocks: 1, max_blocks: 1, companies: Map() }
   for name in [company, "Z"] { terms.companies[name] = Company { holding_limit: 1 } }
-  applications: List<Application> = [
-    Application { ..filed("A1", 0, "#"), id, company },
-    filed("Z1", 1, "#"),
-  ]
+  applications: List<Application> = [filed(id, 0, "#", company: company), filed("Z1", 1, "#")]
   awarded = awards.award(Release { terms, applications })
   in_json = json.decode<Awards>(json.encode(awarded))
   expect in_json.grants[0].application == id and in_json.notices.keys() == [company, "Z"]
@@ -159,8 +156,8 @@ fn report_on_rivals(first: Str, second: Str, first_id: Str = "E1") -> Text {
   var terms = Terms { min_blocks: 1, max_blocks: 1, companies: Map() }
   for name in [first, second] { terms.companies[name] = Company { holding_limit: 50 } }
   applications: List<Application> = [
-    Application { ..filed("E1", 0, "#"), id: first_id, company: first },
-    Application { ..filed("E2", 86_400_000_000_000, "#"), company: second },
+    filed(first_id, 0, "#", company: first),
+    filed("E2", one_day, "#", company: second),
   ]
   report.text_of(awards.award(Release { terms, applications }))
 }
@@ -198,8 +195,8 @@ test "an empty id is quoted, and a backslash is escaped only inside quotes" {
   var terms = Terms { min_blocks: 2, max_blocks: 4, companies: Map() }
   for name in [`A\B`, `A: \B`] { terms.companies[name] = Company { holding_limit: 50 } }
   applications: List<Application> = [
-    Application { ..filed("", 0, "##"), company: `A\B` },
-    Application { ..filed(`E"2`, 86_400_000_000_000, "..##"), company: `A: \B` },
+    filed("", 0, "##", company: `A\B`),
+    filed(`E"2`, one_day, "..##", company: `A: \B`),
   ]
   expect report.text_of(awards.award(Release { terms, applications })).lines()[..4]
     == ["Grants", `  "" to A\B: (0,0) (1,0)`, `  "E\"2" to "A: \\B": (2,0) (3,0)`, ""]

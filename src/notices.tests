@@ -1,5 +1,5 @@
 import ./release { Release }
-import ./samples { drawn, filed, terms_with }
+import ./samples { blocks_of, filed, terms_with }
 
 fn holder(id: Str) -> Holder { Holder { application: id, company: id.first_bytes(1) } }
 
@@ -49,6 +49,6 @@ test "a company is told when its own earlier application took a block" {
   told = by_company(allocation.allocate(Release { terms: terms_with(), applications }))
 
   expect told.keys() == ["A"]
-  expect told["A"][1].granted == drawn(".#")
+  expect told["A"][1].granted == blocks_of(".#")
   expect fates(told["A"][1]) == [(0, :lost_to_earlier_filing(holder("A1")))]
 }

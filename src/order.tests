@@ -4,17 +4,15 @@ import json
 import ./awards
 import ./release { Application, Company, Release, Terms }
 import ./report
-import ./samples { filed, terms_with, written }
+import ./samples { blocks_of, filed, one_day, terms_with }
 
 // Acme files the first list of blocks, and Boreal files any second one a day later.
 fn awarded(filings: [Str], excluded: Str = "") -> awards.Awards {
   terms = terms_with(min_blocks: 2, max_blocks: 20, company: Company { holding_limit: 50 })
-  applications = List.filled_by(filings.size, day => Application {
-    ..filed(["A1", "B1"][day], day * 86_400_000_000_000, ""),
-    blocks: written(filings[day]),
-  })
+  applications =
+    List.filled_by(filings.size, day => filed(["A1", "B1"][day], day * one_day, filings[day]))
 
-  awards.award(Release { terms: Terms { ..terms, excluded: written(excluded) }, applications })
+  awards.award(Release { terms: Terms { ..terms, excluded: blocks_of(excluded) }, applications })
 }
 
 fn as_json(list: Str) -> Text {
@@ -23,7 +21,7 @@ fn as_json(list: Str) -> Text {
 
 fn expect_pieces(result: awards.Awards, company: Str, pieces: [Str]) {
   some(:split(split)) = result.notices[company][0].refusal else panic("it wasn't refused as split")
-  expect split.pieces.map(piece => piece.keys()) == pieces.map(piece => written(piece).keys())
+  expect split.pieces.map(piece => piece.keys()) == pieces.map(piece => blocks_of(piece).keys())
   expect report.text_of(result).contains(pieces.map(piece => "    piece: {piece}\n").join(""))
   expect json.encode(result).contains("\"pieces\":[{pieces.map(as_json).join(",")}]")
 }
@@ -45,7 +43,7 @@ test "a block that joins two earlier ones is listed after them" {
 
 test "pieces that an earlier grant cut apart keep their order, though they were filed mixed" {
   result = awarded(["(2,0) (2,1)", "(4,1) (0,0) (2,0) (3,0) (1,1) (4,0) (0,1) (2,1) (3,1) (1,0)"])
-  expect result.grants.map(grant => grant.blocks.keys()) == [written("(2,0) (2,1)").keys()]
+  expect result.grants.map(grant => grant.blocks.keys()) == [blocks_of("(2,0) (2,1)").keys()]
   expect_pieces(result, "B", ["(4,1) (3,0) (4,0) (3,1)", "(0,0) (1,1) (0,1) (1,0)"])
 }
 
@@ -57,8 +55,8 @@ test "pieces are in the order that they're first mentioned" {
 test "a grant keeps its order when a block is taken out of it" {
   result = awarded(["(2,0) (0,0) (9,9) (1,0)"], excluded: "(9,9)")
   granted = "(2,0) (0,0) (1,0)"
-  expect result.grants[0].blocks.keys() == written(granted).keys()
-  expect result.notices["A"][0].granted.keys() == written(granted).keys()
+  expect result.grants[0].blocks.keys() == blocks_of(granted).keys()
+  expect result.notices["A"][0].granted.keys() == blocks_of(granted).keys()
   expect report.text_of(result).contains("A1 to A: {granted}\n")
   expect json.encode(result).contains("\"blocks\":{as_json(granted)}")
 }

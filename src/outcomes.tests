@@ -1,23 +1,18 @@
 import random
-import ./samples { drawn, filed, terms_with, written }
+import ./samples { as_list, blocks_of, filed, terms_with }
 import ./verdict { OverHoldingLimit, Split, TooSmall }
 
 // The application accepts part. A grant has 2 to 4 blocks, and a company may hold 10.
 fn judge(picture: Str, held: Size = 0, targets: Str = "") -> Outcome {
-  application = Application {
-    ..filed("A1", 0, picture),
-    accept_part: true,
-    targets: written(targets),
-  }
-
-  outcome_for(terms_with(min_blocks: 2, max_blocks: 4), application, drawn(picture), Holding {
+  application = filed("A1", 0, picture, accept_part: true, targets: targets)
+  outcome_for(terms_with(min_blocks: 2, max_blocks: 4), application, blocks_of(picture), Holding {
     held,
     limit: 10,
   })
 }
 
 fn split(first: Str, second: Str) -> Refusal {
-  :split(Split { pieces: [drawn(first), drawn(second)] })
+  :split(Split { pieces: [blocks_of(first), blocks_of(second)] })
 }
 
 fn over_limit(blocks_left: Size, held: Size) -> Refusal {
@@ -25,7 +20,8 @@ fn over_limit(blocks_left: Size, held: Size) -> Refusal {
 }
 
 test "a remainder that passes is granted whole, whatever its targets" {
-  expect judge("####", held: 6, targets: each("", "(3,0)")) == Outcome { granted: drawn("####") }
+  expect judge("####", held: 6, targets: each("", "(3,0)"))
+    == Outcome { granted: blocks_of("####") }
 }
 
 test "with no piece that's large enough, it's refused like any other, room or no room" {
@@ -44,14 +40,16 @@ test "without room for the minimum, it's over the holding limit, whatever else i
 }
 
 test "a piece that just fits isn't trimmed" {
-  expect judge("###.#", held: 7) == Outcome { granted: drawn("###"), cuts: [split("###", "....#")] }
+  expect judge("###.#", held: 7)
+    == Outcome { granted: blocks_of("###"), cuts: [split("###", "....#")] }
 }
 
 test "the holding limit is the reason for a trim only if the room is less than the maximum" {
   too_large = Refusal.too_large(TooLarge { blocks_left: 5, max_blocks: 4 })
-  expect judge("#####", held: each(0, 6)) == Outcome { granted: drawn("####"), cuts: [too_large] }
-  expect judge("#####", held: 7) == Outcome { granted: drawn("###"), cuts: [over_limit(5, 7)] }
-  expect judge("###", 8, "(2,0)") == Outcome { granted: drawn(".##"), cuts: [over_limit(3, 8)] }
+  expect judge("#####", held: each(0, 6))
+    == Outcome { granted: blocks_of("####"), cuts: [too_large] }
+  expect judge("#####", held: 7) == Outcome { granted: blocks_of("###"), cuts: [over_limit(5, 7)] }
+  expect judge("###", 8, "(2,0)") == Outcome { granted: blocks_of(".##"), cuts: [over_limit(3, 8)] }
 }
 
 // Tries every selection of the ground, and returns those that are one piece of at most this size.
@@ -71,12 +69,13 @@ fn connected_parts(ground: [Block], most: Size) -> List<Set<Block>> {
 
 test "the second target is kept whenever some lawful grant could hold the first two" (seed: u32) {
   var rng = random.new(seed)
-  var ground = drawn(each("####/####/####", "######/######")).keys().filter(_ => rng.below(6) > 0)
+  var ground =
+    blocks_of(each("####/####/####", "######/######")).keys().filter(_ => rng.below(6) > 0)
   rng.shuffle(edit ground)
   targets = Set.of(ground.first_items(2 + rng.below(5)))
   rng.shuffle(edit ground)
   blocks = Set.of(ground)
-  application = Application { ..filed("A1", 0, ""), blocks, accept_part: true, targets }
+  application = filed("A1", 0, as_list(ground), accept_part: true, targets: as_list(targets.keys()))
   terms = terms_with(max_blocks: 1 + rng.below(8))
   room = 1 + rng.below(12)
   granted = outcome_for(terms, application, blocks, Holding { held: 0, limit: room }).granted

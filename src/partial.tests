@@ -1,21 +1,14 @@
 // The owner's cases for partial grants, from a release's JSON to its awards.
 import json
 import ./awards { Awards }
-import ./grid { shown_block }
 import ./release { Application, Company, Release, Terms }
 import ./report
-import ./samples { drawn, filed, written }
+import ./samples { as_list, blocks_of, filed, one_day }
 import ./verdict { OverHoldingLimit, Refusal, Split, TooLarge, TooSmall }
 
 // Acme's E1, which accepts part.
-fn e1(blocks: Set<grid.Block>, targets: Str = "") -> Application {
-  Application {
-    ..filed("E1", 0, ""),
-    company: "Acme",
-    blocks,
-    accept_part: true,
-    targets: written(targets),
-  }
+fn e1(blocks: Str, targets: Str = "") -> Application {
+  filed("E1", 0, blocks, company: "Acme", accept_part: true, targets: targets)
 }
 
 fn awarded(
@@ -28,14 +21,14 @@ fn awarded(
 ) -> Awards {
   companies: Map<Text, Company> =
     Map.of_pairs([("Acme", acme), ("Boreal", Company { holding_limit: 50 })])
-  terms = Terms { min_blocks, max_blocks, excluded: written(excluded), companies }
+  terms = Terms { min_blocks, max_blocks, excluded: blocks_of(excluded), companies }
   file = json.encode(Release { terms, applications: copy applications, ballots })
   awards.award(json.decode_strict<Release>(file))
 }
 
 fn expect_grant(result: Awards, id: Str, blocks: Str, cuts: [Refusal]) {
   grant = result.grants.first_where(each => each.application == id) else panic("there's no grant")
-  expect grant.blocks.map(shown_block).join(" ") == blocks
+  expect as_list(grant.blocks.keys()) == blocks
 
   told = result.notices[grant.company].filter(notice => notice.application == id)
   expect told.map(notice => (notice.granted.keys(), notice.refusal is none, notice.cuts))
@@ -49,7 +42,7 @@ fn expect_refusal(result: Awards, refusal: Refusal) {
   expect not json.encode(result).contains("cuts")
 }
 
-fn split(pieces: [Str]) -> Refusal { :split(Split { pieces: pieces.map(written) }) }
+fn split(pieces: [Str]) -> Refusal { :split(Split { pieces: pieces.map(blocks_of) }) }
 
 fn too_large(blocks_left: Size, max_blocks: Size) -> Refusal {
   :too_large(TooLarge { blocks_left, max_blocks })
@@ -60,7 +53,7 @@ fn over_limit(blocks_left: Size, held: Size, holding_limit: Size) -> Refusal {
 }
 
 fn split_and_too_large(already_held: Size) -> Awards {
-  awarded([e1(drawn("#.####"))], max_blocks: 3, acme: Company { holding_limit: 50, already_held })
+  awarded([e1("#.####")], max_blocks: 3, acme: Company { holding_limit: 50, already_held })
 }
 
 test "a piece that's chosen and then trimmed has both cuts, in the report and the JSON" {
@@ -93,14 +86,14 @@ test "less room means a smaller grant, and then a refusal" {
 }
 
 test "a target chooses the piece, and the other is freed for a later applicant" {
-  e2 = Application { ..filed("E2", 1, "....##"), company: "Boreal" }
+  e2 = filed("E2", 1, "....##", company: "Boreal")
   cuts = [split(["(0,0) (1,0)", "(3,0) (4,0) (5,0)"])]
 
-  largest = awarded([e1(drawn("######")), e2], excluded: "(2,0)")
+  largest = awarded([e1("######"), e2], excluded: "(2,0)")
   expect_grant(largest, "E1", "(3,0) (4,0) (5,0)", cuts)
   expect largest.notices["Boreal"][0].refusal == :nothing_left
 
-  aimed = awarded([e1(drawn("######"), "(1,0)"), e2], excluded: "(2,0)")
+  aimed = awarded([e1("######", "(1,0)"), e2], excluded: "(2,0)")
   expect_grant(aimed, "E1", "(0,0) (1,0)", cuts)
   expect_grant(aimed, "E2", "(4,0) (5,0)", [])
   expect report.text_of(aimed).lines()[9..12] == [
@@ -111,7 +104,7 @@ test "a target chooses the piece, and the other is freed for a later applicant" 
 }
 
 test "targets that are excluded, or in too small a piece, are passed over" {
-  blocks = written("(6,0) (5,0) (4,0) (3,0) (2,0) (1,0) (0,0)")
+  blocks = "(6,0) (5,0) (4,0) (3,0) (2,0) (1,0) (0,0)"
   excluded = "(1,0) (4,0)"
   pieces = split(["(6,0) (5,0)", "(3,0) (2,0)", "(0,0)"])
   several = e1(blocks, "(4,0) (0,0) (2,0) (6,0)")
@@ -121,20 +114,19 @@ test "targets that are excluded, or in too small a piece, are passed over" {
 }
 
 test "a square is trimmed around its target, or else its first block" {
-  square = drawn("###/###/###")
+  square = "###/###/###"
   cuts = [too_large(9, 4)]
   expect_grant(awarded([e1(square, "(1,1)")], max_blocks: 4), "E1", "(1,0) (0,1) (1,1) (2,1)", cuts)
   expect_grant(awarded([e1(square)], max_blocks: 4), "E1", "(0,0) (1,0) (2,0) (0,1)", cuts)
 }
 
 test "a horseshoe is trimmed along its length" {
-  result =
-    awarded([e1(written("(2,0) (0,0) (2,1) (0,1) (2,2) (1,2) (0,2)"), "(0,0)")], max_blocks: 4)
+  result = awarded([e1("(2,0) (0,0) (2,1) (0,1) (2,2) (1,2) (0,2)", "(0,0)")], max_blocks: 4)
   expect_grant(result, "E1", "(0,0) (0,1) (1,2) (0,2)", [too_large(7, 4)])
 }
 
 test "a ballot still decides which of a company's filings uses up its room" {
-  tied = [e1(drawn("#######")), Application { ..e1(drawn("/////####")), id: "E2" }]
+  tied = [e1("#######"), filed("E2", 0, "/////####", company: "Acme", accept_part: true)]
   acme = Company { holding_limit: 8 }
   expect awarded(tied, acme: acme) fails release.Problem.limit_needs_ballot("E1", "E2")
 
@@ -148,7 +140,7 @@ test "a ballot still decides which of a company's filings uses up its room" {
 }
 
 test "a trim keeps a second target, whether it touches the first or the fill joins them" {
-  square = drawn("###/###/###")
+  square = "###/###/###"
   beside = awarded([e1(square, "(1,1) (1,2)")], max_blocks: 4)
   expect_grant(beside, "E1", "(1,0) (0,1) (1,1) (1,2)", [too_large(9, 4)])
   diagonal = awarded([e1(square, "(1,1) (0,0)")], max_blocks: 4)
@@ -156,15 +148,15 @@ test "a trim keeps a second target, whether it touches the first or the fill joi
 }
 
 test "targets beyond the allowance are freed like any other block" {
-  result = awarded([e1(drawn("######"), "(2,0) (3,0) (4,0) (1,0)")], max_blocks: 3)
+  result = awarded([e1("######", "(2,0) (3,0) (4,0) (1,0)")], max_blocks: 3)
   expect_grant(result, "E1", "(2,0) (3,0) (4,0)", [too_large(6, 3)])
   expect report.text_of(result).lines()[6..] == ["    freed, and still vacant: (0,0) (1,0) (5,0)"]
 }
 
 test "a trim to the holding limit keeps its targets, and frees the rest for a rival" {
-  e2 = Application { ..filed("E2", 86_400_000_000_000, "##"), company: "Boreal" }
+  e2 = filed("E2", one_day, "##", company: "Boreal")
   acme = Company { holding_limit: 50, already_held: 48 }
-  result = awarded([e1(drawn("#####"), "(2,0) (3,0)"), e2], acme: acme)
+  result = awarded([e1("#####", "(2,0) (3,0)"), e2], acme: acme)
   expect_grant(result, "E1", "(2,0) (3,0)", [over_limit(5, 48, 50)])
   expect_grant(result, "E2", "(0,0) (1,0)", [])
   expect report.text_of(result).lines()[7..10] == [
@@ -175,28 +167,28 @@ test "a trim to the holding limit keeps its targets, and frees the rest for a ri
 }
 
 test "targets outside the chosen piece use none of the allowance" {
-  application = e1(drawn("########"), "(1,0) (0,0) (4,0) (5,0) (6,0)")
+  application = e1("########", "(1,0) (0,0) (4,0) (5,0) (6,0)")
   result = awarded([application], max_blocks: 3, excluded: "(1,0)")
   pieces = split(["(0,0)", "(2,0) (3,0) (4,0) (5,0) (6,0) (7,0)"])
   expect_grant(result, "E1", "(4,0) (5,0) (6,0)", [pieces, too_large(6, 3)])
 }
 
 test "the fill is measured from the most wanted target alone" {
-  result = awarded([e1(drawn("#########"), "(3,0) (5,0) (4,0)")], max_blocks: 5)
+  result = awarded([e1("#########", "(3,0) (5,0) (4,0)")], max_blocks: 5)
   expect_grant(result, "E1", "(1,0) (2,0) (3,0) (4,0) (5,0)", [too_large(9, 5)])
 }
 
 // This case isn't the owner's.
 test "a grant stays in one piece, though that frees a target" {
-  result = awarded([e1(drawn("######"), "(0,0) (5,0)")], max_blocks: 3)
+  result = awarded([e1("######", "(0,0) (5,0)")], max_blocks: 3)
   expect_grant(result, "E1", "(0,0) (1,0) (2,0)", [too_large(6, 3)])
   expect report.text_of(result).lines()[6..] == ["    freed, and still vacant: (3,0) (4,0) (5,0)"]
 }
 
 // Acme files a row of six for a maximum of four, and the next day Boreal files the last two.
 fn row_with_a_rival(targets: Str) -> Awards {
-  e2 = Application { ..filed("E2", 86_400_000_000_000, "....##"), company: "Boreal" }
-  awarded([e1(drawn("######"), targets), e2], max_blocks: 4)
+  e2 = filed("E2", one_day, "....##", company: "Boreal")
+  awarded([e1("######", targets), e2], max_blocks: 4)
 }
 
 test "a rival doesn't get a second target that the grant has room for" {
@@ -213,12 +205,12 @@ test "listing a third target doesn't cost the second" {
 }
 
 test "after a route that doesn't fit, the grant only grows" {
-  result = awarded([e1(drawn("#########"), "(3,0) (8,0) (0,0)")], max_blocks: 4)
+  result = awarded([e1("#########", "(3,0) (8,0) (0,0)")], max_blocks: 4)
   expect_grant(result, "E1", "(1,0) (2,0) (3,0) (4,0)", [too_large(9, 4)])
 }
 
 test "a route steps to the best ranked of the nearer blocks" {
-  square = drawn("###/###/###")
+  square = "###/###/###"
   as_listed = awarded([e1(square, "(0,0) (2,2)")], max_blocks: 5)
   expect_grant(as_listed, "E1", "(0,0) (1,0) (2,0) (2,1) (2,2)", [too_large(9, 5)])
   by_a_target = awarded([e1(square, "(0,0) (2,2) (1,1)")], max_blocks: 5)
@@ -226,14 +218,14 @@ test "a route steps to the best ranked of the nearer blocks" {
 }
 
 test "a route ends as soon as it touches what's kept" {
-  application = e1(drawn("###/###/###/###"), "(0,0) (0,3) (1,3)")
+  application = e1("###/###/###/###", "(0,0) (0,3) (1,3)")
   acme = Company { holding_limit: 50, already_held: 44 }
   result = awarded([application], max_blocks: 20, acme: acme)
   expect_grant(result, "E1", "(0,0) (1,0) (0,1) (0,2) (0,3) (1,3)", [over_limit(12, 44, 50)])
 }
 
 test "a ballot's winner is trimmed, and the loser gets what that frees" {
-  tied = [e1(drawn("######")), Application { ..filed("E2", 0, "...####"), company: "Boreal" }]
+  tied = [e1("######"), filed("E2", 0, "...####", company: "Boreal")]
 
   e1_first = awarded(tied, max_blocks: 4, ballots: [["E1", "E2"]])
   expect_grant(e1_first, "E1", "(0,0) (1,0) (2,0) (3,0)", [too_large(6, 4)])
@@ -252,8 +244,8 @@ test "a ballot's winner is trimmed, and the loser gets what that frees" {
 }
 
 test "the maximum applies to each of a company's grants, though they adjoin" {
-  first = Application { ..filed("E1", 0, "####"), company: "Acme" }
-  second = Application { ..filed("E2", 0, "....####"), company: "Acme" }
+  first = filed("E1", 0, "####", company: "Acme")
+  second = filed("E2", 0, "....####", company: "Acme")
   result = awarded([first, second], max_blocks: 4)
   expect_grant(result, "E1", "(0,0) (1,0) (2,0) (3,0)", [])
   expect_grant(result, "E2", "(4,0) (5,0) (6,0) (7,0)", [])
@@ -263,10 +255,9 @@ test "the maximum applies to each of a company's grants, though they adjoin" {
 }
 
 test "a company's own grant can split its next application" {
-  day = 86_400_000_000_000
-  first = Application { ..filed("E1", 0, "..##"), company: "Acme" }
-  second = Application { ..filed("E2", day, "######"), company: "Acme" }
-  rival = Application { ..filed("E3", 2 * day, "##"), company: "Boreal" }
+  first = filed("E1", 0, "..##", company: "Acme")
+  second = filed("E2", one_day, "######", company: "Acme")
+  rival = filed("E3", 2 * one_day, "##", company: "Boreal")
   pieces = split(["(0,0) (1,0)", "(4,0) (5,0)"])
 
   whole = awarded([first, second, rival], max_blocks: 4)
@@ -279,7 +270,7 @@ test "a company's own grant can split its next application" {
 }
 
 test "a route goes round excluded land, if it fits" {
-  application = e1(drawn("####/####/####"), "(0,0) (2,0)")
+  application = e1("####/####/####", "(0,0) (2,0)")
   excluded = "(1,0) (1,1)"
   fits = awarded([application], max_blocks: 7, excluded: excluded)
   expect_grant(fits, "E1", "(0,0) (2,0) (0,1) (2,1) (0,2) (1,2) (2,2)", [too_large(10, 7)])

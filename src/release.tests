@@ -1,4 +1,4 @@
-import ./samples { filed, terms_with, written }
+import ./samples { filed, terms_with }
 
 fn check_records(applications: [Application], ballots: List<List<Text>> = []) {
   Release { terms: terms_with(), applications: copy applications, ballots }.check()
@@ -18,7 +18,7 @@ test "an applicant has to be listed" {
 }
 
 fn aiming_at(targets: Str, accept_part: Bool) -> Application {
-  Application { ..filed("A1", 0, "##"), accept_part, targets: written(targets) }
+  filed("A1", 0, "##", accept_part: accept_part, targets: targets)
 }
 
 test "targets are only for an application that accepts part" {

@@ -39,7 +39,7 @@ test "an id can't pass for someone else's grant, or for a line of another notice
   expect report_on([filed(grant, 0, "##")]).lines()[1]
     == `  "A1 to B: (5,5) (5,6)" to A: (0,0) (1,0)`
 
-  indented = Application { ..filed("A2", 1, "/##"), id: "  excluded land" }
+  indented = filed("  excluded land", 1, "/##", company: "A")
   expect report_on([filed("A1", 0, "##"), indented]).lines().last()
     == `  "  excluded land": granted 2 blocks`
 }

@@ -1,8 +1,8 @@
-import ./samples { drawn, terms_with }
+import ./samples { blocks_of, terms_with }
 
 // A grant has 2 to 4 blocks, and a company may hold 10.
 fn judge(picture: Str, held: Size = 0) -> Refusal? {
-  reason_against(terms_with(min_blocks: 2, max_blocks: 4), drawn(picture), Holding {
+  reason_against(terms_with(min_blocks: 2, max_blocks: 4), blocks_of(picture), Holding {
     held,
     limit: 10,
   })
@@ -17,7 +17,7 @@ test "the size limits include both ends" {
 }
 
 test "a split remainder fails, though each piece is large enough" {
-  expect judge("##.##") == :split(Split { pieces: [drawn("##"), drawn("...##")] })
+  expect judge("##.##") == :split(Split { pieces: [blocks_of("##"), blocks_of("...##")] })
 }
 
 test "a company may reach its holding limit, but not pass it" {
@@ -34,7 +34,7 @@ test "a refusal's JSON names its reason and its numbers" {
 
 test "the first reason that applies is recorded" {
   expect judge("", held: 11) == :nothing_left
-  expect reason_against(terms_with(min_blocks: 3), drawn("#.#"), Holding { held: 0, limit: 10 })
+  expect reason_against(terms_with(min_blocks: 3), blocks_of("#.#"), Holding { held: 0, limit: 10 })
     is some(:split(_))
   expect judge("###.###", held: 10) is some(:split(_))
   expect judge("#", held: 10) is some(:too_small(_))
