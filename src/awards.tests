@@ -5,7 +5,7 @@ import ./notices { Fate, Holder, Miss }
 import ./outcomes { Outcome }
 import ./release { Application, Company, Terms }
 import ./report
-import ./samples { as_list, blocks_of, filed, one_day, terms_with }
+import ./samples { as_list, blocks_of, expect_same, filed, one_day, terms_with }
 import ./verdict { OverHoldingLimit, Refusal, Split, TooLarge, TooSmall }
 
 type Applicant = acme | boreal | cobalt
@@ -257,12 +257,6 @@ fn model(terms: Terms, queue: [Application]) -> Awards {
   }
 
   Awards { grants, notices: told }
-}
-
-// `==` ignores the order of every Set and Map, but their JSON shows it.
-fn expect_same(actual: Awards, expected: Awards) {
-  expect actual == expected
-  expect json.encode(actual) == json.encode(expected)
 }
 
 test "matches the model, however the applications are listed" (world: World) {

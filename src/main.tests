@@ -11,10 +11,15 @@ fn with_tool(scene: fn()) {
   scenarios.run(main, autostart: false, files: [("release.json", example)], scene)
 }
 
-// Changes the example, and expects the command to refuse it and print no awards.
-fn expect_refused(from: Str, to: Str, message: Str) {
-  expect run_command("", input: example.replace(from, to))
+// Expects the command to refuse the input, and print no awards.
+fn expect_refused(input: Str, message: Str) {
+  expect run_command("", input: input)
     == CommandResult { exit_code: 1, stderr: "claims: {message}\n" }
+}
+
+// The same, for the example with one change.
+fn expect_change_refused(from: Str, to: Str, message: Str) {
+  expect_refused(example.replace(from, to), message)
 }
 
 test "the example's report, from a file or standard input" with scenarios {
@@ -69,15 +74,19 @@ test "filing times are compared across time zones" with scenarios {
 
 test "a slip in the file is refused" with scenarios {
   with_tool(() => {
-    expect_refused(
+    expect_change_refused(
       "excluded",
       "exclude",
       `"terms": line 5: exclude isn't allowed here. Did you mean excluded?`,
     )
-    expect_refused("[2, 2]", "[2, 1]", `"applications[0].blocks[2]": appears twice`)
-    expect_refused(`"Cobalt": `, `"Acme": `, `"terms.companies.*, line 10": appears twice`)
-    expect_refused(`n_blocks": 2`, `n_blocks": 7`, `"terms": needs 1 <= min_blocks <= max_blocks`)
-    expect_refused(
+    expect_change_refused("[2, 2]", "[2, 1]", `"applications[0].blocks[2]": appears twice`)
+    expect_change_refused(`"Cobalt": `, `"Acme": `, `"terms.companies.*, line 10": appears twice`)
+    expect_change_refused(
+      `n_blocks": 2`,
+      `n_blocks": 7`,
+      `"terms": needs 1 <= min_blocks <= max_blocks`,
+    )
+    expect_change_refused(
       "10:30:00+08:00",
       "10:30:00",
       `"applications[2].filed_at": must be a date and time, such as 2026-01-02T03:04:05Z, and not in a leap second`,
@@ -89,12 +98,24 @@ test "a limit can't be left out, or be below its least" with scenarios {
   limit = `"Boreal": {"holding_limit": 10}`
   too_low = "must be at least 0, and not too large"
   with_tool(() => {
-    expect_refused(limit, `"Boreal": {}`, `"terms.companies.*.holding_limit, line 8": is needed`)
-    expect_refused(`"min_blocks": 2,`, "", `"terms.min_blocks": is needed`)
-    expect_refused(`"max_blocks": 6,`, "", `"terms.max_blocks": is needed`)
-    expect_refused(`n_blocks": 2`, `n_blocks": 0`, `"terms": needs 1 <= min_blocks <= max_blocks`)
-    expect_refused(": 10}", ": -1}", `"terms.companies.*.holding_limit, line 8": ` + too_low)
-    expect_refused(`held": 6`, `held": -1`, `"terms.companies.*.already_held, line 7": ` + too_low)
+    expect_change_refused(
+      limit,
+      `"Boreal": {}`,
+      `"terms.companies.*.holding_limit, line 8": is needed`,
+    )
+    expect_change_refused(`"min_blocks": 2,`, "", `"terms.min_blocks": is needed`)
+    expect_change_refused(`"max_blocks": 6,`, "", `"terms.max_blocks": is needed`)
+    expect_change_refused(
+      `n_blocks": 2`,
+      `n_blocks": 0`,
+      `"terms": needs 1 <= min_blocks <= max_blocks`,
+    )
+    expect_change_refused(": 10}", ": -1}", `"terms.companies.*.holding_limit, line 8": ` + too_low)
+    expect_change_refused(
+      `held": 6`,
+      `held": -1`,
+      `"terms.companies.*.already_held, line 7": ` + too_low,
+    )
   })
 }
 
@@ -107,30 +128,30 @@ test "a company holds nothing already, unless the file says so" with scenarios {
 
 test "records that disagree are refused" with scenarios {
   with_tool(() => {
-    expect_refused("E4", "E3", "two applications have the id E3")
-    expect_refused(
+    expect_change_refused("E4", "E3", "two applications have the id E3")
+    expect_change_refused(
       `: "Cobalt"`,
       `: "cobalt"`,
       "E3 was filed by cobalt, which isn't among the companies",
     )
-    expect_refused(`"E2"]`, `"E9"]`, "a ballot names E9, which isn't an application")
-    expect_refused(
+    expect_change_refused(`"E2"]`, `"E9"]`, "a ballot names E9, which isn't an application")
+    expect_change_refused(
       `"E2"]`,
       `"E2\u2800"]`,
       `a ballot names "E2\u{2800}", which isn't an application`,
     )
-    expect_refused(`"E2"]`, `"E1"]`, "E1 appears twice in the ballots")
-    expect_refused(
+    expect_change_refused(`"E2"]`, `"E1"]`, "E1 appears twice in the ballots")
+    expect_change_refused(
       `"E2"]`,
       `"E3"]`,
       "E1 and E3 are in one ballot, but weren't filed at the same time",
     )
-    expect_refused(
+    expect_change_refused(
       `["E1", "E2"]`,
       "",
       "E1 and E2 were filed at the same time and overlap, so one ballot has to order them",
     )
-    expect_refused(
+    expect_change_refused(
       "2027-01-05",
       "2027-01-04",
       "E2 and E4 were filed at the same time and overlap, so one ballot has to order them",
@@ -143,9 +164,13 @@ test "faulty targets are refused" with scenarios {
   targets = `"targets": [[2, 1], [9, 9], [8, 8]],`
   accepting = id + `"accept_part": true,`
   with_tool(() => {
-    expect_refused(id, accepting + targets, "E1 has the target (9,9), which isn't among its blocks")
-    expect_refused(id, id + targets, "E1 has targets but doesn't accept part")
-    expect_refused(
+    expect_change_refused(
+      id,
+      accepting + targets,
+      "E1 has the target (9,9), which isn't among its blocks",
+    )
+    expect_change_refused(id, id + targets, "E1 has targets but doesn't accept part")
+    expect_change_refused(
       id,
       accepting + `"targets": [[2, 1], [2, 1]],`,
       `"applications[0].targets[1]": appears twice`,
@@ -163,7 +188,7 @@ test "an empty list of targets is the same as none" with scenarios {
 
 test "a nanosecond in the file separates two filings" with scenarios {
   with_tool(() => {
-    expect_refused(
+    expect_change_refused(
       `"Acme", "filed_at": "2027-01-04T09:00:00`,
       `"Acme", "filed_at": "2027-01-04T09:00:00.000000001`,
       "E1 and E2 are in one ballot, but weren't filed at the same time",
@@ -179,10 +204,7 @@ test "a filing in a leap second is refused, and isn't put behind a later one" wi
        \{"id": "E2", "company": "A", "filed_at": "2017-01-01T00:00:00.1Z", "blocks": [[0, 0]]}]}
     """
   message = `"applications[0].filed_at": must be a date and time, such as 2026-01-02T03:04:05Z, and not in a leap second`
-  with_tool(() => {
-    expect run_command("", input: input)
-      == CommandResult { exit_code: 1, stderr: "claims: {message}\n" }
-  })
+  with_tool(() => expect_refused(input, message))
 }
 
 test "a company's simultaneous filings that pass its limit are refused without a ballot"
@@ -190,10 +212,7 @@ test "a company's simultaneous filings that pass its limit are refused without a
   input =
     example.replace("2027-01-05", "2027-01-04").replace("[[3, 0], [3, 1]]", "[[8, 0], [8, 1]]")
   message = "E1 and E4 were filed at the same time by a company that asks for more than it may hold, so one ballot has to order them"
-  with_tool(() => {
-    expect run_command("", input: input)
-      == CommandResult { exit_code: 1, stderr: "claims: {message}\n" }
-  })
+  with_tool(() => expect_refused(input, message))
 }
 
 test "rivals need a ballot, though no draw could change the awards" with scenarios {
@@ -206,10 +225,7 @@ test "rivals need a ballot, though no draw could change the awards" with scenari
        {"id": "E3", "company": "Cobalt", "filed_at": "2027-01-05T09:00:00Z", "blocks": [[0, 0], [1, 0]]}]}
     `
   message = "E2 and E3 were filed at the same time and overlap, so one ballot has to order them"
-  with_tool(() => {
-    expect run_command("", input: input)
-      == CommandResult { exit_code: 1, stderr: "claims: {message}\n" }
-  })
+  with_tool(() => expect_refused(input, message))
 }
 
 test "a missing file, and help" with scenarios {

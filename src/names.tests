@@ -2,9 +2,9 @@
 import json
 import ./awards { Awards }
 import ./grid { Block }
-import ./release { Application, Company, Problem, Release, Terms }
+import ./release { Application, Problem, Release }
 import ./report
-import ./samples { filed, one_day }
+import ./samples { filed, one_day, terms_with }
 
 // Pieces of names, of the report's own wording, and of what can't be seen.
 table Fragment | text: Str {
@@ -76,16 +76,26 @@ fn expect_name(line: Str, before: Str, name: Str, after: Str) -> Text {
   rest[after.size..]
 }
 
+// The first company is granted (0,0), which the second asks for on the next day.
+fn awarded_to_rivals(first: Str, second: Str, first_id: Str = "E1") -> Awards {
+  applications: List<Application> = [
+    filed(first_id, 0, "#", company: first),
+    filed("E2", one_day, "#", company: second),
+  ]
+  awards.award(Release { terms: terms_with(names: [first, second]), applications })
+}
+
+fn report_lines(awarded: Awards) -> List<Text> {
+  report.text_of(awarded).lines().map(line => copy line)
+}
+
 fn expect_report_reads_back(id: Str, company: Str) {
-  var terms = Terms { min_blocks: 1, max_blocks: 1, companies: Map() }
-  for name in [company, "Z"] { terms.companies[name] = Company { holding_limit: 1 } }
-  applications: List<Application> = [filed(id, 0, "#", company: company), filed("Z1", 1, "#")]
-  awarded = awards.award(Release { terms, applications })
+  awarded = awarded_to_rivals(company, "Z", id)
   in_json = json.decode<Awards>(json.encode(awarded))
   expect in_json.grants[0].application == id and in_json.notices.keys() == [company, "Z"]
 
-  text = report.text_of(awarded)
-  [_, grant, _, heading, result, _, _, _, miss] = text.lines() else panic("a line was forged")
+  [_, grant, _, heading, result, _, _, _, miss] =
+    report_lines(awarded) else panic("a line was forged")
 
   expect expect_name(expect_name(grant, "  ", id, " to "), "", company, ":") == " (0,0)"
   expect expect_name("{heading}:", "Notice to ", company, ":") == ""
@@ -104,7 +114,7 @@ test "every name in the report reads back as it was filed" (a: Fragments, b: Fra
   expect_report_reads_back(spelled(a), spelled(b))
 }
 
-// Most drawn names need quotes for several reasons, so they seldom show that one is overlooked.
+// Most generated names need quotes for several reasons, so they seldom show that one is overlooked.
 test "so does every name of three fragments" {
   for a in Fragment.all {
     for b in Fragment.all {
@@ -151,19 +161,8 @@ test "ordinary names need no quotes" {
   }
 }
 
-// The first company is granted (0,0), which the second asks for on the next day.
-fn report_on_rivals(first: Str, second: Str, first_id: Str = "E1") -> Text {
-  var terms = Terms { min_blocks: 1, max_blocks: 1, companies: Map() }
-  for name in [first, second] { terms.companies[name] = Company { holding_limit: 50 } }
-  applications: List<Application> = [
-    filed(first_id, 0, "#", company: first),
-    filed("E2", one_day, "#", company: second),
-  ]
-  report.text_of(awards.award(Release { terms, applications }))
-}
-
 test "a blank character doesn't let one name pass for another" {
-  expect report_on_rivals("Acme\u{2800}", "Acme").lines() == [
+  expect report_lines(awarded_to_rivals("Acme\u{2800}", "Acme")) == [
     "Grants",
     `  E1 to "Acme\u{2800}": (0,0)`,
     "",
@@ -174,30 +173,29 @@ test "a blank character doesn't let one name pass for another" {
     "  E2: refused, because none of its blocks were open",
     `    taken by "Acme\u{2800}"'s E1, which was filed earlier: (0,0)`,
   ]
-  expect report_on_rivals("Acme", "Boreal", "E1\u{1d159}x").lines()[1]
+  expect report_lines(awarded_to_rivals("Acme", "Boreal", "E1\u{1d159}x"))[1]
     == `  "E1\u{1d159}x" to Acme: (0,0)`
 }
 
 test "a company's name can't imitate the report's wording" {
   forged = "Acme's E7, which won the ballot, and then by Boreal"
-  expect report_on_rivals(forged, "Cobalt").lines().last()
+  expect report_lines(awarded_to_rivals(forged, "Cobalt")).last()
     == `    taken by "Acme's E7, which won the ballot, and then by Boreal"'s E1, which was filed earlier: (0,0)`
   expect shown_company("Miner’s Rest") == `"Miner’s Rest"`
 }
 
 test "look-alikes are different names, and aren't marked" {
   (name, twin) = each(("Acme", "\u{410}cme"), ("Soci\u{e9}t\u{e9}", "Socie\u{301}te\u{301}"))
-  headings = report_on_rivals(name, twin).lines().filter(line => line.starts_with("Notice"))
+  headings = report_lines(awarded_to_rivals(name, twin)).filter(line => line.starts_with("Notice"))
   expect headings == ["Notice to {name}", "Notice to {twin}"]
 }
 
 test "an empty id is quoted, and a backslash is escaped only inside quotes" {
-  var terms = Terms { min_blocks: 2, max_blocks: 4, companies: Map() }
-  for name in [`A\B`, `A: \B`] { terms.companies[name] = Company { holding_limit: 50 } }
+  terms = terms_with(min_blocks: 2, max_blocks: 4, names: [`A\B`, `A: \B`])
   applications: List<Application> = [
     filed("", 0, "##", company: `A\B`),
     filed(`E"2`, one_day, "..##", company: `A: \B`),
   ]
-  expect report.text_of(awards.award(Release { terms, applications })).lines()[..4]
+  expect report_lines(awards.award(Release { terms, applications }))[..4]
     == ["Grants", `  "" to A\B: (0,0) (1,0)`, `  "E\"2" to "A: \\B": (2,0) (3,0)`, ""]
 }

@@ -2,18 +2,8 @@
 // `==` ignores a Set's order, so these tests compare lists and text.
 import json
 import ./awards
-import ./release { Application, Company, Release, Terms }
 import ./report
-import ./samples { blocks_of, filed, one_day, terms_with }
-
-// Acme files the first list of blocks, and Boreal files any second one a day later.
-fn awarded(filings: [Str], excluded: Str = "") -> awards.Awards {
-  terms = terms_with(min_blocks: 2, max_blocks: 20, company: Company { holding_limit: 50 })
-  applications =
-    List.filled_by(filings.size, day => filed(["A1", "B1"][day], day * one_day, filings[day]))
-
-  awards.award(Release { terms: Terms { ..terms, excluded: blocks_of(excluded) }, applications })
-}
+import ./samples { awarded, blocks_of, filed, one_day }
 
 fn as_json(list: Str) -> Text {
   "[{list.replace("(", "[").replace(")", "]").replace(" ", ",")}]"
@@ -27,36 +17,44 @@ fn expect_pieces(result: awards.Awards, company: Str, pieces: [Str]) {
 }
 
 test "the pieces of a rectangle that was filed row by row are listed row by row" {
-  result = awarded(
-    ["(0,0) (1,0) (2,0) (3,0) (4,0) (0,1) (1,1) (2,1) (3,1) (4,1) (0,2) (1,2) (2,2) (3,2) (4,2)"],
-    excluded: "(3,0) (3,1) (3,2)",
-  )
-  expect_pieces(result, "A", [
+  rows = "(0,0) (1,0) (2,0) (3,0) (4,0) (0,1) (1,1) (2,1) (3,1) (4,1) (0,2) (1,2) (2,2) (3,2) (4,2)"
+  result =
+    awarded([filed("E1", 0, rows, company: "Acme")], max_blocks: 20, excluded: "(3,0) (3,1) (3,2)")
+  expect_pieces(result, "Acme", [
     "(0,0) (1,0) (2,0) (0,1) (1,1) (2,1) (0,2) (1,2) (2,2)",
     "(4,0) (4,1) (4,2)",
   ])
 }
 
 test "a block that joins two earlier ones is listed after them" {
-  expect_pieces(awarded(["(0,0) (2,0) (1,0) (5,5)"]), "A", ["(0,0) (2,0) (1,0)", "(5,5)"])
+  result = awarded([filed("E1", 0, "(0,0) (2,0) (1,0) (5,5)", company: "Acme")])
+  expect_pieces(result, "Acme", ["(0,0) (2,0) (1,0)", "(5,5)"])
 }
 
 test "pieces that an earlier grant cut apart keep their order, though they were filed mixed" {
-  result = awarded(["(2,0) (2,1)", "(4,1) (0,0) (2,0) (3,0) (1,1) (4,0) (0,1) (2,1) (3,1) (1,0)"])
+  result = awarded([
+    filed("E1", 0, "(2,0) (2,1)", company: "Acme"),
+    filed(
+      "E2",
+      one_day,
+      "(4,1) (0,0) (2,0) (3,0) (1,1) (4,0) (0,1) (2,1) (3,1) (1,0)",
+      company: "Boreal",
+    ),
+  ])
   expect result.grants.map(grant => grant.blocks.keys()) == [blocks_of("(2,0) (2,1)").keys()]
-  expect_pieces(result, "B", ["(4,1) (3,0) (4,0) (3,1)", "(0,0) (1,1) (0,1) (1,0)"])
+  expect_pieces(result, "Boreal", ["(4,1) (3,0) (4,0) (3,1)", "(0,0) (1,1) (0,1) (1,0)"])
 }
 
 test "pieces are in the order that they're first mentioned" {
-  result = awarded(["(0,0) (-2,0) (7,7) (-1,0) (1,1)"])
-  expect_pieces(result, "A", ["(0,0) (-2,0) (-1,0)", "(7,7)", "(1,1)"])
+  result = awarded([filed("E1", 0, "(0,0) (-2,0) (7,7) (-1,0) (1,1)", company: "Acme")])
+  expect_pieces(result, "Acme", ["(0,0) (-2,0) (-1,0)", "(7,7)", "(1,1)"])
 }
 
 test "a grant keeps its order when a block is taken out of it" {
-  result = awarded(["(2,0) (0,0) (9,9) (1,0)"], excluded: "(9,9)")
+  result = awarded([filed("E1", 0, "(2,0) (0,0) (9,9) (1,0)", company: "Acme")], excluded: "(9,9)")
   granted = "(2,0) (0,0) (1,0)"
   expect result.grants[0].blocks.keys() == blocks_of(granted).keys()
-  expect result.notices["A"][0].granted.keys() == blocks_of(granted).keys()
-  expect report.text_of(result).contains("A1 to A: {granted}\n")
+  expect result.notices["Acme"][0].granted.keys() == blocks_of(granted).keys()
+  expect report.text_of(result).contains("E1 to Acme: {granted}\n")
   expect json.encode(result).contains("\"blocks\":{as_json(granted)}")
 }

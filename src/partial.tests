@@ -1,59 +1,15 @@
 // The owner's cases for partial grants, from a release's JSON to its awards.
 import json
 import ./awards { Awards }
-import ./release { Application, Company, Release, Terms }
+import ./release { Application, Company }
 import ./report
-import ./samples { as_list, blocks_of, filed, one_day }
-import ./verdict { OverHoldingLimit, Refusal, Split, TooLarge, TooSmall }
-
-// Acme's E1, which accepts part.
-fn e1(blocks: Str, targets: Str = "") -> Application {
-  filed("E1", 0, blocks, company: "Acme", accept_part: true, targets: targets)
-}
-
-fn awarded(
-  applications: [Application],
-  min_blocks: Size = 2,
-  max_blocks: Size = 6,
-  excluded: Str = "",
-  acme: Company = Company { holding_limit: 50 },
-  ballots: List<List<Text>> = [],
-) -> Awards {
-  companies: Map<Text, Company> =
-    Map.of_pairs([("Acme", acme), ("Boreal", Company { holding_limit: 50 })])
-  terms = Terms { min_blocks, max_blocks, excluded: blocks_of(excluded), companies }
-  file = json.encode(Release { terms, applications: copy applications, ballots })
-  awards.award(json.decode_strict<Release>(file))
-}
-
-fn expect_grant(result: Awards, id: Str, blocks: Str, cuts: [Refusal]) {
-  grant = result.grants.first_where(each => each.application == id) else panic("there's no grant")
-  expect as_list(grant.blocks.keys()) == blocks
-
-  told = result.notices[grant.company].filter(notice => notice.application == id)
-  expect told.map(notice => (notice.granted.keys(), notice.refusal is none, notice.cuts))
-    == [(grant.blocks.keys(), true, copy cuts)]
-}
-
-fn expect_refusal(result: Awards, refusal: Refusal) {
-  notice = result.notices["Acme"][0]
-  expect result.grants.is_empty() and notice.granted.is_empty()
-  expect notice.refusal == refusal
-  expect not json.encode(result).contains("cuts")
-}
-
-fn split(pieces: [Str]) -> Refusal { :split(Split { pieces: pieces.map(blocks_of) }) }
-
-fn too_large(blocks_left: Size, max_blocks: Size) -> Refusal {
-  :too_large(TooLarge { blocks_left, max_blocks })
-}
-
-fn over_limit(blocks_left: Size, held: Size, holding_limit: Size) -> Refusal {
-  :over_holding_limit(OverHoldingLimit { blocks_left, held, holding_limit })
+import ./samples {
+  awarded, expect_grant, expect_refusal, filed, one_day, over_limit, partial_e1, split, too_large,
+  too_small,
 }
 
 fn split_and_too_large(already_held: Size) -> Awards {
-  awarded([e1("#.####")], max_blocks: 3, acme: Company { holding_limit: 50, already_held })
+  awarded([partial_e1("#.####")], max_blocks: 3, acme: Company { holding_limit: 50, already_held })
 }
 
 test "a piece that's chosen and then trimmed has both cuts, in the report and the JSON" {
@@ -89,11 +45,11 @@ test "a target chooses the piece, and the other is freed for a later applicant" 
   e2 = filed("E2", 1, "....##", company: "Boreal")
   cuts = [split(["(0,0) (1,0)", "(3,0) (4,0) (5,0)"])]
 
-  largest = awarded([e1("######"), e2], excluded: "(2,0)")
+  largest = awarded([partial_e1("######"), e2], excluded: "(2,0)")
   expect_grant(largest, "E1", "(3,0) (4,0) (5,0)", cuts)
   expect largest.notices["Boreal"][0].refusal == :nothing_left
 
-  aimed = awarded([e1("######", "(1,0)"), e2], excluded: "(2,0)")
+  aimed = awarded([partial_e1("######", "(1,0)"), e2], excluded: "(2,0)")
   expect_grant(aimed, "E1", "(0,0) (1,0)", cuts)
   expect_grant(aimed, "E2", "(4,0) (5,0)", [])
   expect report.text_of(aimed).lines()[9..12] == [
@@ -107,26 +63,34 @@ test "targets that are excluded, or in too small a piece, are passed over" {
   blocks = "(6,0) (5,0) (4,0) (3,0) (2,0) (1,0) (0,0)"
   excluded = "(1,0) (4,0)"
   pieces = split(["(6,0) (5,0)", "(3,0) (2,0)", "(0,0)"])
-  several = e1(blocks, "(4,0) (0,0) (2,0) (6,0)")
+  several = partial_e1(blocks, "(4,0) (0,0) (2,0) (6,0)")
   expect_grant(awarded([several], excluded: excluded), "E1", "(3,0) (2,0)", [pieces])
-  expect_grant(awarded([e1(blocks, "(0,0)")], excluded: excluded), "E1", "(6,0) (5,0)", [pieces])
+  expect_grant(awarded([partial_e1(blocks, "(0,0)")], excluded: excluded), "E1", "(6,0) (5,0)", [
+    pieces,
+  ])
   expect_refusal(awarded([several], min_blocks: 3, excluded: excluded), pieces)
 }
 
 test "a square is trimmed around its target, or else its first block" {
   square = "###/###/###"
   cuts = [too_large(9, 4)]
-  expect_grant(awarded([e1(square, "(1,1)")], max_blocks: 4), "E1", "(1,0) (0,1) (1,1) (2,1)", cuts)
-  expect_grant(awarded([e1(square)], max_blocks: 4), "E1", "(0,0) (1,0) (2,0) (0,1)", cuts)
+  expect_grant(
+    awarded([partial_e1(square, "(1,1)")], max_blocks: 4),
+    "E1",
+    "(1,0) (0,1) (1,1) (2,1)",
+    cuts,
+  )
+  expect_grant(awarded([partial_e1(square)], max_blocks: 4), "E1", "(0,0) (1,0) (2,0) (0,1)", cuts)
 }
 
 test "a horseshoe is trimmed along its length" {
-  result = awarded([e1("(2,0) (0,0) (2,1) (0,1) (2,2) (1,2) (0,2)", "(0,0)")], max_blocks: 4)
+  result =
+    awarded([partial_e1("(2,0) (0,0) (2,1) (0,1) (2,2) (1,2) (0,2)", "(0,0)")], max_blocks: 4)
   expect_grant(result, "E1", "(0,0) (0,1) (1,2) (0,2)", [too_large(7, 4)])
 }
 
 test "a ballot still decides which of a company's filings uses up its room" {
-  tied = [e1("#######"), filed("E2", 0, "/////####", company: "Acme", accept_part: true)]
+  tied = [partial_e1("#######"), filed("E2", 0, "/////####", company: "Acme", accept_part: true)]
   acme = Company { holding_limit: 8 }
   expect awarded(tied, acme: acme) fails release.Problem.limit_needs_ballot("E1", "E2")
 
@@ -141,14 +105,14 @@ test "a ballot still decides which of a company's filings uses up its room" {
 
 test "a trim keeps a second target, whether it touches the first or the fill joins them" {
   square = "###/###/###"
-  beside = awarded([e1(square, "(1,1) (1,2)")], max_blocks: 4)
+  beside = awarded([partial_e1(square, "(1,1) (1,2)")], max_blocks: 4)
   expect_grant(beside, "E1", "(1,0) (0,1) (1,1) (1,2)", [too_large(9, 4)])
-  diagonal = awarded([e1(square, "(1,1) (0,0)")], max_blocks: 4)
+  diagonal = awarded([partial_e1(square, "(1,1) (0,0)")], max_blocks: 4)
   expect_grant(diagonal, "E1", "(0,0) (1,0) (0,1) (1,1)", [too_large(9, 4)])
 }
 
 test "targets beyond the allowance are freed like any other block" {
-  result = awarded([e1("######", "(2,0) (3,0) (4,0) (1,0)")], max_blocks: 3)
+  result = awarded([partial_e1("######", "(2,0) (3,0) (4,0) (1,0)")], max_blocks: 3)
   expect_grant(result, "E1", "(2,0) (3,0) (4,0)", [too_large(6, 3)])
   expect report.text_of(result).lines()[6..] == ["    freed, and still vacant: (0,0) (1,0) (5,0)"]
 }
@@ -156,7 +120,7 @@ test "targets beyond the allowance are freed like any other block" {
 test "a trim to the holding limit keeps its targets, and frees the rest for a rival" {
   e2 = filed("E2", one_day, "##", company: "Boreal")
   acme = Company { holding_limit: 50, already_held: 48 }
-  result = awarded([e1("#####", "(2,0) (3,0)"), e2], acme: acme)
+  result = awarded([partial_e1("#####", "(2,0) (3,0)"), e2], acme: acme)
   expect_grant(result, "E1", "(2,0) (3,0)", [over_limit(5, 48, 50)])
   expect_grant(result, "E2", "(0,0) (1,0)", [])
   expect report.text_of(result).lines()[7..10] == [
@@ -167,20 +131,20 @@ test "a trim to the holding limit keeps its targets, and frees the rest for a ri
 }
 
 test "targets outside the chosen piece use none of the allowance" {
-  application = e1("########", "(1,0) (0,0) (4,0) (5,0) (6,0)")
+  application = partial_e1("########", "(1,0) (0,0) (4,0) (5,0) (6,0)")
   result = awarded([application], max_blocks: 3, excluded: "(1,0)")
   pieces = split(["(0,0)", "(2,0) (3,0) (4,0) (5,0) (6,0) (7,0)"])
   expect_grant(result, "E1", "(4,0) (5,0) (6,0)", [pieces, too_large(6, 3)])
 }
 
 test "the fill is measured from the most wanted target alone" {
-  result = awarded([e1("#########", "(3,0) (5,0) (4,0)")], max_blocks: 5)
+  result = awarded([partial_e1("#########", "(3,0) (5,0) (4,0)")], max_blocks: 5)
   expect_grant(result, "E1", "(1,0) (2,0) (3,0) (4,0) (5,0)", [too_large(9, 5)])
 }
 
 // This case isn't the owner's.
 test "a grant stays in one piece, though that frees a target" {
-  result = awarded([e1("######", "(0,0) (5,0)")], max_blocks: 3)
+  result = awarded([partial_e1("######", "(0,0) (5,0)")], max_blocks: 3)
   expect_grant(result, "E1", "(0,0) (1,0) (2,0)", [too_large(6, 3)])
   expect report.text_of(result).lines()[6..] == ["    freed, and still vacant: (3,0) (4,0) (5,0)"]
 }
@@ -188,7 +152,7 @@ test "a grant stays in one piece, though that frees a target" {
 // Acme files a row of six for a maximum of four, and the next day Boreal files the last two.
 fn row_with_a_rival(targets: Str) -> Awards {
   e2 = filed("E2", one_day, "....##", company: "Boreal")
-  awarded([e1("######", targets), e2], max_blocks: 4)
+  awarded([partial_e1("######", targets), e2], max_blocks: 4)
 }
 
 test "a rival doesn't get a second target that the grant has room for" {
@@ -200,32 +164,31 @@ test "a rival doesn't get a second target that the grant has room for" {
 test "listing a third target doesn't cost the second" {
   result = row_with_a_rival(each("(2,0) (4,0)", "(2,0) (4,0) (0,0)"))
   expect_grant(result, "E1", "(1,0) (2,0) (3,0) (4,0)", [too_large(6, 4)])
-  expect result.notices["Boreal"][0].refusal
-    == :too_small(TooSmall { blocks_left: 1, min_blocks: 2 })
+  expect result.notices["Boreal"][0].refusal == too_small(1, 2)
 }
 
 test "after a route that doesn't fit, the grant only grows" {
-  result = awarded([e1("#########", "(3,0) (8,0) (0,0)")], max_blocks: 4)
+  result = awarded([partial_e1("#########", "(3,0) (8,0) (0,0)")], max_blocks: 4)
   expect_grant(result, "E1", "(1,0) (2,0) (3,0) (4,0)", [too_large(9, 4)])
 }
 
 test "a route steps to the best ranked of the nearer blocks" {
   square = "###/###/###"
-  as_listed = awarded([e1(square, "(0,0) (2,2)")], max_blocks: 5)
+  as_listed = awarded([partial_e1(square, "(0,0) (2,2)")], max_blocks: 5)
   expect_grant(as_listed, "E1", "(0,0) (1,0) (2,0) (2,1) (2,2)", [too_large(9, 5)])
-  by_a_target = awarded([e1(square, "(0,0) (2,2) (1,1)")], max_blocks: 5)
+  by_a_target = awarded([partial_e1(square, "(0,0) (2,2) (1,1)")], max_blocks: 5)
   expect_grant(by_a_target, "E1", "(0,0) (1,0) (1,1) (2,1) (2,2)", [too_large(9, 5)])
 }
 
 test "a route ends as soon as it touches what's kept" {
-  application = e1("###/###/###/###", "(0,0) (0,3) (1,3)")
+  application = partial_e1("###/###/###/###", "(0,0) (0,3) (1,3)")
   acme = Company { holding_limit: 50, already_held: 44 }
   result = awarded([application], max_blocks: 20, acme: acme)
   expect_grant(result, "E1", "(0,0) (1,0) (0,1) (0,2) (0,3) (1,3)", [over_limit(12, 44, 50)])
 }
 
 test "a ballot's winner is trimmed, and the loser gets what that frees" {
-  tied = [e1("######"), filed("E2", 0, "...####", company: "Boreal")]
+  tied = [partial_e1("######"), filed("E2", 0, "...####", company: "Boreal")]
 
   e1_first = awarded(tied, max_blocks: 4, ballots: [["E1", "E2"]])
   expect_grant(e1_first, "E1", "(0,0) (1,0) (2,0) (3,0)", [too_large(6, 4)])
@@ -270,7 +233,7 @@ test "a company's own grant can split its next application" {
 }
 
 test "a route goes round excluded land, if it fits" {
-  application = e1("####/####/####", "(0,0) (2,0)")
+  application = partial_e1("####/####/####", "(0,0) (2,0)")
   excluded = "(1,0) (1,1)"
   fits = awarded([application], max_blocks: 7, excluded: excluded)
   expect_grant(fits, "E1", "(0,0) (2,0) (0,1) (2,1) (0,2) (1,2) (2,2)", [too_large(10, 7)])

@@ -1,7 +1,10 @@
-// Short ways for a test to write its ground, applications and terms.
+// Short ways for a test to write its ground, applications and terms, and to check their awards.
+import json
 import time { Timestamp }
+import ./awards { Awards }
 import ./grid { Block }
-import ./release { Application, Company, Terms }
+import ./release { Application, Company, Release, Terms }
+import ./verdict { OverHoldingLimit, Refusal, Split, TooLarge, TooSmall }
 
 // In nanoseconds, as `filed` takes its time.
 pub const one_day = 24 * 60 * 60 * 1_000_000_000
@@ -51,6 +54,11 @@ pub fn filed(
   }
 }
 
+// Acme's E1, which accepts part.
+pub fn partial_e1(blocks: Str, targets: Str = "") -> Application {
+  filed("E1", 0, blocks, company: "Acme", accept_part: true, targets: targets)
+}
+
 // The limits are loose unless they're given. Each of the named companies has the same holding.
 pub fn terms_with(
   min_blocks: Size = 1,
@@ -61,4 +69,59 @@ pub fn terms_with(
 ) -> Terms {
   companies = Map.of(names, name => (name, company))
   Terms { min_blocks, max_blocks, excluded: blocks_of(excluded), companies }
+}
+
+pub fn split(pieces: [Str]) -> Refusal { :split(Split { pieces: pieces.map(blocks_of) }) }
+
+pub fn too_small(blocks_left: Size, min_blocks: Size) -> Refusal {
+  :too_small(TooSmall { blocks_left, min_blocks })
+}
+
+pub fn too_large(blocks_left: Size, max_blocks: Size) -> Refusal {
+  :too_large(TooLarge { blocks_left, max_blocks })
+}
+
+pub fn over_limit(blocks_left: Size, held: Size, holding_limit: Size) -> Refusal {
+  :over_holding_limit(OverHoldingLimit { blocks_left, held, holding_limit })
+}
+
+// Decides a release between Acme and Boreal, which has to come out the same by way of its JSON.
+pub fn awarded(
+  applications: [Application],
+  min_blocks: Size = 2,
+  max_blocks: Size = 6,
+  excluded: Str = "",
+  acme: Company = Company { holding_limit: 50 },
+  ballots: List<List<Text>> = [],
+) -> Awards {
+  var terms =
+    terms_with(min_blocks, max_blocks, excluded, Company { holding_limit: 50 }, ["Acme", "Boreal"])
+  terms.companies["Acme"] = acme
+  release = Release { terms, applications: copy applications, ballots }
+  result = awards.award(json.decode_strict<Release>(json.encode(release)))
+  expect_same(result, awards.award(release))
+  result
+}
+
+// `==` ignores the order of every Set and Map, but their JSON shows it.
+pub fn expect_same(actual: Awards, expected: Awards) {
+  expect actual == expected
+  expect json.encode(actual) == json.encode(expected)
+}
+
+pub fn expect_grant(result: Awards, id: Str, blocks: Str, cuts: [Refusal]) {
+  grant = result.grants.first_where(each => each.application == id) else panic("there's no grant")
+  expect as_list(grant.blocks.keys()) == blocks
+
+  told = result.notices[grant.company].filter(notice => notice.application == id)
+  expect told.map(notice => (notice.granted.keys(), notice.refusal is none, notice.cuts))
+    == [(grant.blocks.keys(), true, copy cuts)]
+}
+
+// Acme's first application is refused, and nothing is granted.
+pub fn expect_refusal(result: Awards, refusal: Refusal) {
+  notice = result.notices["Acme"][0]
+  expect result.grants.is_empty() and notice.granted.is_empty()
+  expect notice.refusal == refusal
+  expect not json.encode(result).contains("cuts")
 }

@@ -1,4 +1,4 @@
-import ./samples { blocks_of, terms_with }
+import ./samples { blocks_of, over_limit, split, terms_with, too_large, too_small }
 
 // A grant has 2 to 4 blocks, and a company may hold 10.
 fn judge(picture: Str, held: Size = 0) -> Refusal? {
@@ -10,20 +10,19 @@ fn judge(picture: Str, held: Size = 0) -> Refusal? {
 
 test "the size limits include both ends" {
   expect judge("") == :nothing_left
-  expect judge("#") == :too_small(TooSmall { blocks_left: 1, min_blocks: 2 })
+  expect judge("#") == too_small(1, 2)
   expect judge("##") is none
   expect judge("##/##") is none
-  expect judge("###/##") == :too_large(TooLarge { blocks_left: 5, max_blocks: 4 })
+  expect judge("###/##") == too_large(5, 4)
 }
 
 test "a split remainder fails, though each piece is large enough" {
-  expect judge("##.##") == :split(Split { pieces: [blocks_of("##"), blocks_of("...##")] })
+  expect judge("##.##") == split(["##", "...##"])
 }
 
 test "a company may reach its holding limit, but not pass it" {
   expect judge("###", held: 7) is none
-  expect judge("###", held: 8)
-    == :over_holding_limit(OverHoldingLimit { blocks_left: 3, held: 8, holding_limit: 10 })
+  expect judge("###", held: 8) == over_limit(3, 8, 10)
 }
 
 test "a refusal's JSON names its reason and its numbers" {
