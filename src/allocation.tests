@@ -1,5 +1,5 @@
 import ./release { Company }
-import ./samples { blocks_of, filed, terms_with }
+import ./testing/samples { blocks_of, filed, terms_with }
 
 fn decided(
   take applications: List<Application>,

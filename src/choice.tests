@@ -1,4 +1,4 @@
-import ./samples { blocks_of }
+import ./testing/samples { blocks_of }
 
 // A grant has at least 2 blocks.
 fn chosen(ground: Set<Block>, targets: Str = "") -> Set<Block>? {

@@ -1,4 +1,4 @@
-import ./samples { blocks_of }
+import ./testing/samples { blocks_of }
 
 test "no ground has no pieces" { expect pieces(blocks_of("")).is_empty() }
 

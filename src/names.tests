@@ -4,7 +4,7 @@ import ./awards { Awards }
 import ./grid { Block }
 import ./release { Application, Problem, Release }
 import ./report
-import ./samples { filed, one_day, terms_with }
+import ./testing/samples { filed, one_day, terms_with }
 
 // Pieces of names, of the report's own wording, and of what can't be seen.
 table Fragment | text: Str {

@@ -1,5 +1,5 @@
 import ./release { Release }
-import ./samples { blocks_of, filed, terms_with }
+import ./testing/samples { blocks_of, filed, terms_with }
 
 fn holder(id: Str) -> Holder { Holder { application: id, company: id.first_bytes(1) } }
 

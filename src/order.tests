@@ -3,7 +3,7 @@
 import json
 import ./awards
 import ./report
-import ./samples { awarded, blocks_of, filed, one_day }
+import ./testing/samples { awarded, blocks_of, filed, one_day }
 
 fn as_json(list: Str) -> Text {
   "[{list.replace("(", "[").replace(")", "]").replace(" ", ",")}]"

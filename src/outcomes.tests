@@ -1,5 +1,7 @@
 import random
-import ./samples { as_list, blocks_of, filed, over_limit, split, terms_with, too_large, too_small }
+import ./testing/samples {
+  as_list, blocks_of, filed, over_limit, split, terms_with, too_large, too_small,
+}
 
 // The application accepts part. A grant has 2 to 4 blocks, and a company may hold 10.
 fn judge(picture: Str, held: Size = 0, targets: Str = "") -> Outcome {

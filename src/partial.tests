@@ -3,7 +3,7 @@ import json
 import ./awards { Awards }
 import ./release { Application, Company }
 import ./report
-import ./samples {
+import ./testing/samples {
   awarded, expect_grant, expect_refusal, filed, one_day, over_limit, partial_e1, split, too_large,
   too_small,
 }

@@ -1,5 +1,5 @@
 import ./release { Company, Terms }
-import ./samples { filed, terms_with }
+import ./testing/samples { filed, terms_with }
 
 fn order(
   take applications: List<Application>,

@@ -1,4 +1,4 @@
-import ./samples { filed, terms_with }
+import ./testing/samples { filed, terms_with }
 
 fn check_records(applications: [Application], ballots: List<List<Text>> = []) {
   Release { terms: terms_with(), applications: copy applications, ballots }.check()

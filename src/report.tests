@@ -1,5 +1,5 @@
 import ./release { Application, Release }
-import ./samples { filed, terms_with }
+import ./testing/samples { filed, terms_with }
 
 fn report_on(take applications: List<Application>) -> Text {
   text_of(awards.award(Release { terms: terms_with(min_blocks: 2, max_blocks: 3), applications }))

@@ -1,4 +1,4 @@
-import ./samples { as_list, blocks_of }
+import ./testing/samples { as_list, blocks_of }
 
 fn left_of(piece: Str, targets: Str, allowance: Size) -> Text {
   as_list(trimmed(blocks_of(piece), blocks_of(targets), allowance).keys())

@@ -1,4 +1,4 @@
-import ./samples { blocks_of, over_limit, split, terms_with, too_large, too_small }
+import ./testing/samples { blocks_of, over_limit, split, terms_with, too_large, too_small }
 
 // A grant has 2 to 4 blocks, and a company may hold 10.
 fn judge(picture: Str, held: Size = 0) -> Refusal? {

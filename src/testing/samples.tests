@@ -1,10 +1,10 @@
 // Short ways for a test to write its ground, applications and terms, and to check their awards.
 import json
 import time { Timestamp }
-import ./awards { Awards }
-import ./grid { Block }
-import ./release { Application, Company, Release, Terms }
-import ./verdict { OverHoldingLimit, Refusal, Split, TooLarge, TooSmall }
+import ../awards { Awards }
+import ../grid { Block }
+import ../release { Application, Company, Release, Terms }
+import ../verdict { OverHoldingLimit, Refusal, Split, TooLarge, TooSmall }
 
 // In nanoseconds, as `filed` takes its time.
 pub const one_day = 24 * 60 * 60 * 1_000_000_000
