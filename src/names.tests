@@ -4,7 +4,7 @@ import ./awards { Awards }
 import ./grid { Block }
 import ./release { Application, Problem, Release }
 import ./report
-import ./testing/samples { filed, one_day, terms_with }
+import ./testing/samples { filed, one_day, report_on, terms_with }
 
 // Pieces of names, of the report's own wording, and of what can't be seen.
 table Fragment | text: Str {
@@ -198,4 +198,23 @@ test "an empty id is quoted, and a backslash is escaped only inside quotes" {
   ]
   expect report_lines(awards.award(Release { terms, applications }))[..4]
     == ["Grants", `  "" to A\B: (0,0) (1,0)`, `  "E\"2" to "A: \\B": (2,0) (3,0)`, ""]
+}
+
+test "a name can't forge a line" {
+  report = report_on([filed("A1\n  B1", 0, "##")])
+  expect report.lines().size == report_on([filed("A1", 0, "##")]).lines().size
+}
+
+test "an id can't pass for someone else's grant, or for a line of another notice" {
+  grant = "A1 to B: (5,5) (5,6)"
+  expect report_on([filed(grant, 0, "##")]).lines()[1]
+    == `  "A1 to B: (5,5) (5,6)" to A: (0,0) (1,0)`
+
+  indented = filed("  excluded land", 1, "/##", company: "A")
+  expect report_on([filed("A1", 0, "##"), indented]).lines().last()
+    == `  "  excluded land": granted 2 blocks`
+}
+
+test "ids that differ only in what can't be seen are told apart" {
+  expect report_on([filed("A1\t", 0, "##")]) != report_on([filed("A1\n", 0, "##")])
 }

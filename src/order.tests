@@ -2,8 +2,10 @@
 // `==` ignores a Set's order, so these tests compare lists and text.
 import json
 import ./awards
+import ./release { Release }
 import ./report
-import ./testing/samples { awarded, blocks_of, filed, one_day }
+import ./testing/samples { as_list, awarded, blocks_of, filed, one_day }
+import ./testing/worlds { World }
 
 fn as_json(list: Str) -> Text {
   "[{list.replace("(", "[").replace(")", "]").replace(" ", ",")}]"
@@ -57,4 +59,21 @@ test "a grant keeps its order when a block is taken out of it" {
   expect result.notices["Acme"][0].granted.keys() == blocks_of(granted).keys()
   expect report.text_of(result).contains("E1 to Acme: {granted}\n")
   expect json.encode(result).contains("\"blocks\":{as_json(granted)}")
+}
+
+test "every list in the report is in the order of the JSON that was filed" (world: World) {
+  release = world.release(_ => true)
+  text = report.text_of(awards.award(json.decode_strict<Release>(json.encode(release))))
+
+  // A line's blocks belong to the last application that began a line.
+  var as_filed = List<Text>()
+  for line in text.lines() {
+    words = line.words().map(word => copy word.trim_suffix(":"))
+    if release.applications.first_where(each => words.first() == each.id) is some(application) {
+      as_filed = application.blocks.map(block => as_list([block]))
+    }
+
+    listed = words.filter(word => word.starts_with("("))
+    expect listed == as_filed.filter(block => listed.has(block))
+  }
 }

@@ -1,9 +1,6 @@
-import ./release { Application, Release }
-import ./testing/samples { filed, terms_with }
-
-fn report_on(take applications: List<Application>) -> Text {
-  text_of(awards.award(Release { terms: terms_with(min_blocks: 2, max_blocks: 3), applications }))
-}
+import ./testing/model { model_awards }
+import ./testing/samples { as_list, filed, report_on }
+import ./testing/worlds { World }
 
 test "a release with no grants says so" { expect report_on([]) == "Grants\n  none\n" }
 
@@ -29,21 +26,61 @@ test "a split refusal counts its pieces" {
   }
 }
 
-test "a name can't forge a line" {
-  report = report_on([filed("A1\n  B1", 0, "##")])
-  expect report.lines().size == report_on([filed("A1", 0, "##")]).lines().size
+fn plain_fate(fate: Fate) -> Text {
+  match fate {
+    :excluded => "excluded land"
+    :lost_to_earlier_filing(by) =>
+      "taken by {by.company}'s {by.application}, which was filed earlier"
+    :lost_in_ballot(by) => "taken by {by.company}'s {by.application}, which won the ballot"
+    :freed_and_taken(by) => "freed, and then taken by {by.company}'s {by.application}"
+    :freed_and_vacant => "freed, and still vacant"
+  }
 }
 
-test "an id can't pass for someone else's grant, or for a line of another notice" {
-  grant = "A1 to B: (5,5) (5,6)"
-  expect report_on([filed(grant, 0, "##")]).lines()[1]
-    == `  "A1 to B: (5,5) (5,6)" to A: (0,0) (1,0)`
+// Reads a report back as one fact for each block, which begins with the headings above it.
+fn facts_in(text: Str) -> List<Text> {
+  var facts = List<Text>(), section = "", application = ""
+  for line in text.lines() {
+    (label, rest) = line.trim().cut(':')
+    if not line.starts_with(" ") {
+      section = label
+    } else if not line.starts_with("    ") {
+      application = label
+    }
 
-  indented = filed("  excluded land", 1, "/##", company: "A")
-  expect report_on([filed("A1", 0, "##"), indented]).lines().last()
-    == `  "  excluded land": granted 2 blocks`
+    for word in (rest else "").words() {
+      if not word.starts_with("(") { continue }
+      detail = if line.starts_with("    ") { label } else { "granted" }
+      facts.push("{section} / {application} / {detail} / {word}")
+    }
+  }
+
+  facts
 }
 
-test "ids that differ only in what can't be seen are told apart" {
-  expect report_on([filed("A1\t", 0, "##")]) != report_on([filed("A1\n", 0, "##")])
+test "the report has every grant, piece and miss once, under the right headings" (world: World) {
+  expected = model_awards(world.terms(), world.queue())
+  var facts = List<Text>()
+  for grant in expected.grants {
+    for block in grant.blocks {
+      facts.push("Grants / {grant.application} to {grant.company} / granted / {as_list([block])}")
+    }
+  }
+
+  for company, told in expected.notices {
+    for notice in told {
+      headings = "Notice to {company} / {notice.application}"
+      for miss in notice.missed {
+        facts.push("{headings} / {plain_fate(miss.fate)} / {as_list([miss.block])}")
+      }
+
+      if (notice.refusal else notice.cuts.first()) is some(:split(split)) {
+        for piece in split.pieces {
+          facts.append(piece.map(block => "{headings} / piece / {as_list([block])}"))
+        }
+      }
+    }
+  }
+
+  expect facts_in(text_of(awards.award(world.release(_ => true)))).sorted() == facts.sorted()
 }

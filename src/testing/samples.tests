@@ -3,7 +3,9 @@ import json
 import time { Timestamp }
 import ../awards { Awards }
 import ../grid { Block }
+import ../priority
 import ../release { Application, Company, Release, Terms }
+import ../report
 import ../verdict { OverHoldingLimit, Refusal, Split, TooLarge, TooSmall }
 
 // In nanoseconds, as `filed` takes its time.
@@ -85,6 +87,17 @@ pub fn over_limit(blocks_left: Size, held: Size, holding_limit: Size) -> Refusal
   :over_holding_limit(OverHoldingLimit { blocks_left, held, holding_limit })
 }
 
+// Returns the applications' ids, in priority order.
+pub fn queued(
+  take applications: List<Application>,
+  take ballots: List<List<Text>> = [],
+  take terms: Terms = terms_with(),
+) -> Text {
+  priority.in_priority_order(Release { terms, applications, ballots })
+    .map(each => each.id)
+    .join(" ")
+}
+
 // Decides a release between Acme and Boreal, which has to come out the same by way of its JSON.
 pub fn awarded(
   applications: [Application],
@@ -124,4 +137,12 @@ pub fn expect_refusal(result: Awards, refusal: Refusal) {
   expect result.grants.is_empty() and notice.granted.is_empty()
   expect notice.refusal == refusal
   expect not json.encode(result).contains("cuts")
+}
+
+// The report on a release whose grants have 2 or 3 blocks.
+pub fn report_on(take applications: List<Application>) -> Text {
+  report.text_of(awards.award(Release {
+    terms: terms_with(min_blocks: 2, max_blocks: 3),
+    applications,
+  }))
 }
