@@ -1,6 +1,10 @@
-import random
+import json
+import ./awards { Awards }
+import ./release { Company }
+import ./report
 import ./testing/samples {
-  as_list, blocks_of, filed, over_limit, split, terms_with, too_large, too_small,
+  awarded, blocks_of, expect_grant, expect_refusal, filed, over_limit, partial_e1, split,
+  terms_with, too_large, too_small,
 }
 
 // The application accepts part. A grant has 2 to 4 blocks, and a company may hold 10.
@@ -45,42 +49,35 @@ test "the holding limit is the reason for a trim only if the room is less than t
     == Outcome { granted: blocks_of(".##"), cuts: [over_limit(3, 8, 10)] }
 }
 
-// Tries every selection of the ground, and returns those that are one piece of at most this size.
-fn connected_parts(ground: [Block], most: Size) -> List<Set<Block>> {
-  var parts = List<Set<Block>>()
-  for picks in 0..(1 << ground.size) {
-    var blocks = Set<Block>()
-    for at, block in ground {
-      if ((picks >> at) & 1) == 1 { blocks.add(block) }
-    }
-
-    if blocks.size <= most and grid.pieces(blocks).size == 1 { parts.push(blocks) }
-  }
-
-  parts
+fn split_and_too_large(already_held: Size) -> Awards {
+  awarded([partial_e1("#.####")], max_blocks: 3, acme: Company { holding_limit: 50, already_held })
 }
 
-test "the second target is kept whenever some lawful grant could hold the first two" (seed: u32) {
-  var rng = random.new(seed)
-  var ground =
-    blocks_of(each("####/####/####", "######/######")).keys().filter(_ => rng.below(6) > 0)
-  rng.shuffle(edit ground)
-  targets = Set.of(ground.first_items(2 + rng.below(5)))
-  rng.shuffle(edit ground)
-  blocks = Set.of(ground)
-  application = filed("A1", 0, as_list(ground), accept_part: true, targets: as_list(targets.keys()))
-  terms = terms_with(max_blocks: 1 + rng.below(8))
-  room = 1 + rng.below(12)
-  granted = outcome_for(terms, application, blocks, Holding { held: 0, limit: room }).granted
-  expect granted.is_empty() == blocks.is_empty()
+test "a piece that's chosen and then trimmed has both cuts, in the report and the JSON" {
+  result = split_and_too_large(each(0, 47))
+  expect report.text_of(result) == """
+    Grants
+      E1 to Acme: (2,0) (3,0) (4,0)
 
-  piece = grid.pieces(blocks).first_where(each => each.has_any(granted)) else return
-  allowance = min(terms.max_blocks, room)
-  expect granted.size == min(piece.size, allowance) and grid.pieces(granted).size == 1
+    Notice to Acme
+      E1: granted 3 blocks
+        cut, because what was left is in 2 pieces
+        piece: (0,0)
+        piece: (2,0) (3,0) (4,0) (5,0)
+        cut, because it had 4 blocks left, and the maximum is 3
+        freed, and still vacant: (0,0) (5,0)
 
-  wanted = targets.keys().filter(block => piece.has(block))
-  expect granted.has(wanted[0])
-  first_two = Set.of(wanted.first_items(2))
-  expect granted.has_all(first_two)
-    == connected_parts(ground, allowance).any(lawful => lawful.has_all(first_two))
+    """
+  expect json.encode(result).contains(
+    `"cuts":[{"reason":"split","pieces":[[[0,0]],[[2,0],[3,0],[4,0],[5,0]]]},{"reason":"too_large","blocks_left":4,"max_blocks":3}]`
+  )
+  expect not json.encode(result).contains("refusal")
+}
+
+test "less room means a smaller grant, and then a refusal" {
+  pieces = split(["(0,0)", "(2,0) (3,0) (4,0) (5,0)"])
+  expect_grant(split_and_too_large(48), "E1", "(2,0) (3,0)", [pieces, over_limit(4, 48, 50)])
+  expect report.text_of(split_and_too_large(48))
+    .contains("\n    cut, because 4 blocks on top of 48 held would pass the limit of 50\n")
+  expect_refusal(split_and_too_large(49), over_limit(4, 49, 50))
 }

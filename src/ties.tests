@@ -2,7 +2,9 @@
 import ./awards { Awards, award }
 import ./release { Company }
 import ./testing/model { model_awards }
-import ./testing/samples { filed, queued, terms_with }
+import ./testing/samples {
+  awarded, expect_grant, filed, over_limit, partial_e1, queued, terms_with, too_large,
+}
 import ./testing/worlds { Applicant, World }
 
 test "simultaneous filings that overlap have to be in one ballot" {
@@ -81,4 +83,18 @@ test "no draw is skipped among any three small filings" {
       expect_no_draw_was_skipped(Release { terms, applications }, queue)
     }
   }
+}
+
+test "a ballot decides which of a company's filings uses up its room" {
+  tied = [partial_e1("#######"), filed("E2", 0, "/////####", company: "Acme", accept_part: true)]
+  acme = Company { holding_limit: 8 }
+  expect awarded(tied, acme: acme) fails Problem.limit_needs_ballot("E1", "E2")
+
+  e1_first = awarded(tied, acme: acme, ballots: [["E1", "E2"]])
+  expect_grant(e1_first, "E1", "(0,0) (1,0) (2,0) (3,0) (4,0) (5,0)", [too_large(7, 6)])
+  expect_grant(e1_first, "E2", "(0,5) (1,5)", [over_limit(4, 6, 8)])
+
+  e2_first = awarded(tied, acme: acme, ballots: [["E2", "E1"]])
+  expect_grant(e2_first, "E2", "(0,5) (1,5) (2,5) (3,5)", [])
+  expect_grant(e2_first, "E1", "(0,0) (1,0) (2,0) (3,0)", [over_limit(7, 4, 8)])
 }
