@@ -2,7 +2,7 @@
 pub module
 
 import ./src/awards
-import ./src/faults
+import ./src/soundness
 import ./src/grid
 import ./src/notices
 import ./src/release
@@ -34,8 +34,8 @@ pub type Problem = release.Problem
 pub fn award(records: Release) -> Awards fails Problem {
   claim never panics
   claim terminates
-  claim succeeds == faults.is_sound(records)
-  claim if fails problem { faults.is_true(problem, records) }
+  claim succeeds == soundness.is_sound(records)
+  claim if fails problem { soundness.is_true(problem, records) }
 
   // So all that's claimed of `awards.award` holds here too.
   claim if succeeds { identical(result, awards.award(records)) }

@@ -2,7 +2,7 @@
 part proofs/allocation
 
 import time { Timestamp }
-import ./faults
+import ./soundness
 import ./grid { Block, is_connected }
 import ./outcomes { Outcome }
 import ./priority
@@ -63,7 +63,7 @@ pub type Allocation {
 spec fn may_precede(a: Application, b: Application, terms: Terms, ballots: [List<Text>]) -> Bool {
   a.id != b.id
     and a.filed_at <= b.filed_at
-    and if a.filed_at == b.filed_at and faults.overlap(a, b, terms) {
+    and if a.filed_at == b.filed_at and soundness.overlap(a, b, terms) {
       priority.was_drawn_before(a.id, b.id, ballots)
     }
 }
@@ -122,8 +122,8 @@ spec fn has_the_true_holding(terms: Terms, earlier: [Decision], decision: Decisi
 
 // Decides every application. It fails, and awards nothing, if the records have a `release.Problem`.
 pub fn allocate(release: Release) -> Allocation {
-  claim succeeds == faults.is_sound(release)
-  claim if fails problem { faults.is_true(problem, release) }
+  claim succeeds == soundness.is_sound(release)
+  claim if fails problem { soundness.is_true(problem, release) }
   claim if succeeds {
     considered = result.decisions.map(decision => decision.application)
     identical(result.terms, release.terms)

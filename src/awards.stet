@@ -3,7 +3,7 @@ part proofs/awards
 
 import json { Json }
 import ./allocation { Allocation, Decision }
-import ./faults
+import ./soundness
 import ./grid { Block }
 import ./notices { Notice }
 import ./priority
@@ -18,11 +18,11 @@ pub data Awards is Json { grants: List<Grant>, notices: Map<Text, List<Notice>> 
 pub fn award(release: Release) -> Awards {
   claim never panics
   claim terminates
-  claim succeeds == faults.is_sound(release)
-  claim if fails problem { faults.is_true(problem, release) }
+  claim succeeds == soundness.is_sound(release)
+  claim if fails problem { soundness.is_true(problem, release) }
 
   // An id in a ballot, a grant or a notice can mean only one application.
-  claim if succeeds { faults.has_distinct_ids(release.applications) }
+  claim if succeeds { soundness.has_distinct_ids(release.applications) }
 
   // The result is the allocation's, so what's claimed of its grants and notices holds here too.
   claim if succeeds {

@@ -1,5 +1,5 @@
 // The recorded ballots, looked up by an application's id.
-import ./faults
+import ./soundness
 import ./release { Problem }
 
 // Which ballot an application was in, and where it came.
@@ -23,7 +23,7 @@ spec fn are_recorded_in(draws: Map<Text, Draw>, ballots: [List<Text>]) -> Bool {
 pub fn draws_by_id(ballots: [List<Text>]) -> Map<Text, Draw> {
   claim if succeeds { are_draws_of(result, ballots) }
   claim if fails problem {
-    problem is :drawn_twice(id) and faults.is_drawn_twice(id, ballots)
+    problem is :drawn_twice(id) and soundness.is_drawn_twice(id, ballots)
   }
 
   var draws = Map<Text, Draw>()

@@ -2,7 +2,7 @@
 part proofs/priority
 
 import ./draws { Draw, are_draws_of, draws_by_id }
-import ./faults
+import ./soundness
 import ./release { Application, Release }
 import ./ties { check_ties }
 
@@ -15,7 +15,10 @@ pub spec fn is_in_priority_order(applications: [Application], ballots: [List<Tex
 
 pub spec fn goes_before(a: Application, b: Application, ballots: [List<Text>]) -> Bool {
   if a.filed_at != b.filed_at { return a.filed_at < b.filed_at }
-  if not faults.is_drawn(b.id, ballots) { return faults.is_drawn(a.id, ballots) or a.id < b.id }
+  if not soundness.is_drawn(b.id, ballots) {
+    return soundness.is_drawn(a.id, ballots) or a.id < b.id
+  }
+
   is_listed_before(a.id, b.id, ballots) and not was_drawn_before(b.id, a.id, ballots)
 }
 
@@ -27,14 +30,15 @@ pub spec fn was_drawn_before(winner: Str, loser: Str, ballots: [List<Text>]) -> 
 }
 
 spec fn is_listed_before(first: Str, second: Str, ballots: [List<Text>]) -> Bool {
-  was_drawn_before(first, second, ballots)
-    or any at, ballot in ballots { ballot.has(second) and faults.is_drawn(first, ballots[..at]) }
+  was_drawn_before(first, second, ballots) or any at, ballot in ballots {
+    ballot.has(second) and soundness.is_drawn(first, ballots[..at])
+  }
 }
 
 // If they're simultaneous rivals, a ballot put the earlier one first.
 pub spec fn respects_ballots(earlier: Application, later: Application, release: Release) -> Bool {
-  are_rivals =
-    faults.overlap(earlier, later, release.terms) or faults.share_a_limit(earlier, later, release)
+  are_rivals = soundness.overlap(earlier, later, release.terms)
+    or soundness.share_a_limit(earlier, later, release)
   if earlier.filed_at == later.filed_at and are_rivals {
     was_drawn_before(earlier.id, later.id, release.ballots)
   }
@@ -42,11 +46,11 @@ pub spec fn respects_ballots(earlier: Application, later: Application, release: 
 
 // Fails if the records are faulty, or the order would depend on a ballot that wasn't recorded.
 pub fn in_priority_order(release: Release) -> List<Application> {
-  claim succeeds == faults.is_sound(release)
-  claim if fails problem { faults.is_true(problem, release) }
+  claim succeeds == soundness.is_sound(release)
+  claim if fails problem { soundness.is_true(problem, release) }
   claim if succeeds { is_permutation(result, release.applications) }
   claim if succeeds { is_in_priority_order(result, release.ballots) }
-  claim if succeeds { faults.has_distinct_ids(result) }
+  claim if succeeds { soundness.has_distinct_ids(result) }
   claim if succeeds {
     every j, later in result {
       every earlier in result[..j] { respects_ballots(earlier, later, release) }
@@ -74,7 +78,7 @@ pub fn in_priority_order(release: Release) -> List<Application> {
   prove every j, later in ordered {
     every earlier in ordered[..j] { respects_ballots(earlier, later, release) }
   } by {
-    prove not faults.lacks_ballot(earlier, later, release)
+    prove not soundness.lacks_ballot(earlier, later, release)
     one_ballot_orders_them(earlier, later, release.ballots)
   }
 

@@ -1,7 +1,7 @@
 // What the geology team supplies about a release of ground, and the ways in which it can be wrong.
 import json { Json }
 import time { Timestamp }
-import ./faults
+import ./soundness
 import ./grid { Block, shown_block }
 import ./names { shown_company, shown_id }
 
@@ -117,8 +117,8 @@ fn both(a: Str, b: Str) -> Text { "{shown_id(a)} and {shown_id(b)}" }
 
 // Checks that the records refer to each other properly.
 internal fn Release.check(self) {
-  claim succeeds == faults.is_consistent(self)
-  claim if fails problem { faults.is_true(problem, self) }
+  claim succeeds == soundness.is_consistent(self)
+  claim if fails problem { soundness.is_true(problem, self) }
 
   var filing_times = Map<Text, Timestamp>()
   for application in @applications {
@@ -138,7 +138,7 @@ internal fn Release.check(self) {
 }
 
 fn Application.check_targets(self) {
-  claim succeeds == faults.has_sound_targets(self)
+  claim succeeds == soundness.has_sound_targets(self)
 
   if not @accept_part and not @targets.is_empty() { fail Problem.targets_without_part(@id) }
   if @targets.keys().first_where(target => not @blocks.has(target)) is some(target) {
@@ -156,8 +156,8 @@ spec fn are_times_of(filing_times: Map<Text, Timestamp>, applications: [Applicat
 // A ballot among different filing times means that either it or a time was recorded wrongly.
 fn Release.check_ballot(self, ballot: [Text], filing_times: Map<Text, Timestamp>) {
   proved require @ballots.has(ballot), are_times_of(filing_times, @applications)
-  claim succeeds == faults.is_of_one_time(ballot, @applications)
-  claim if fails problem { faults.is_true(problem, self) }
+  claim succeeds == soundness.is_of_one_time(ballot, @applications)
+  claim if fails problem { soundness.is_true(problem, self) }
 
   for id in ballot {
     filed_at = filing_times.get(id) else fail Problem.unknown_in_ballot(id)

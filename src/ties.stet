@@ -3,16 +3,16 @@ part proofs/ties
 
 import time { Timestamp }
 import ./draws { Draw, are_draws_of, share_a_ballot }
-import ./faults { lacks_ballot }
+import ./soundness { lacks_ballot }
 import ./grid { Block }
 import ./release { Application, Problem, Release, Terms }
 
 // Simultaneous applications need a ballot only if one could cost the other something.
 pub fn check_ties(release: Release, ordered: [Application], draws: Map<Text, Draw>) {
   proved require is_permutation(ordered, release.applications), is_by_time(ordered)
-  proved require faults.has_distinct_ids(ordered), are_draws_of(draws, release.ballots)
-  claim if succeeds { faults.has_every_ballot(release) }
-  claim if fails problem { faults.is_true(problem, release) }
+  proved require soundness.has_distinct_ids(ordered), are_draws_of(draws, release.ballots)
+  claim if succeeds { soundness.has_every_ballot(release) }
+  claim if fails problem { soundness.is_true(problem, release) }
 
   terms = release.terms
   var asked_for = Map<Text, i128>()
@@ -58,13 +58,13 @@ fn add_requests(edit asked_for: Map<Text, i128>, tied: [Application], terms: Ter
   claim every filed in tied { asked_for.has(filed.company) }
   claim every name: Text {
     (asked_for.get(name) else 0)
-      == ((old asked_for).get(name) else 0) + faults.asked_by(name, tied, terms)
+      == ((old asked_for).get(name) else 0) + soundness.asked_by(name, tied, terms)
   }
 
   for at, application in tied {
     invariant every name: Text {
       (asked_for.get(name) else 0)
-        == ((old asked_for).get(name) else 0) + faults.asked_by(name, tied[..at], terms)
+        == ((old asked_for).get(name) else 0) + soundness.asked_by(name, tied[..at], terms)
     }
 
     invariant every filed in tied[..at] { asked_for.has(filed.company) }
@@ -83,7 +83,7 @@ fn check_tie(
   draws: Map<Text, Draw>,
 ) {
   proved require every filed in tied { asked_for.has(filed.company) }
-  proved require faults.has_distinct_ids(tied), are_draws_of(draws, release.ballots)
+  proved require soundness.has_distinct_ids(tied), are_draws_of(draws, release.ballots)
   proved require every a in tied {
     any filed in release.applications { identical(filed, a) }
   }
@@ -100,17 +100,17 @@ fn check_tie(
     }
   }
 
-  claim if fails problem { faults.is_true(problem, release) }
+  claim if fails problem { soundness.is_true(problem, release) }
 
   prove every a in tied {
     every b in tied {
-      share_a_ballot(a.id, b.id, draws) == faults.are_in_one_ballot(a.id, b.id, release.ballots)
+      share_a_ballot(a.id, b.id, draws) == soundness.are_in_one_ballot(a.id, b.id, release.ballots)
     }
   }
 
   prove every a in tied {
     every b in tied {
-      faults.share_a_limit(a, b, release)
+      soundness.share_a_limit(a, b, release)
         == (a.company == b.company and is_over_limit(a.company, asked_for, release.terms))
     }
   }
@@ -123,7 +123,7 @@ fn check_overlaps(terms: Terms, tied: [Application], draws: Map<Text, Draw>) {
   claim if succeeds {
     every i, a in tied {
       every j, b in tied {
-        if i != j and faults.overlap(a, b, terms) { share_a_ballot(a.id, b.id, draws) }
+        if i != j and soundness.overlap(a, b, terms) { share_a_ballot(a.id, b.id, draws) }
       }
     }
   }
@@ -133,7 +133,7 @@ fn check_overlaps(terms: Terms, tied: [Application], draws: Map<Text, Draw>) {
       any a in tied[..j] {
         a.id == first
           and b.id == second
-          and faults.overlap(a, b, terms)
+          and soundness.overlap(a, b, terms)
           and not share_a_ballot(a.id, b.id, draws)
       }
     }

@@ -11,7 +11,7 @@ proof fn held_to_limit_means_over_asked(allocation: Allocation, release: Release
   require allocation.decisions[rank].outcome.is_held_to_limit()
 
   spec own = allocation.decisions[rank].application
-  claim faults.share_a_limit(own, own, release)
+  claim soundness.share_a_limit(own, own, release)
 
   spec terms = release.terms
   spec name = own.company
@@ -32,7 +32,7 @@ proof fn granted_at_most_asked(name: Str, decisions: [Decision], terms: Terms) {
   }
 
   claim granted_to(name, decisions)
-    <= faults.asked_by(name, decisions.map(decision => decision.application), terms)
+    <= soundness.asked_by(name, decisions.map(decision => decision.application), terms)
 }
 
 // What's asked for up to some point in the queue is at most what was asked for by that time.
@@ -47,8 +47,8 @@ proof fn asked_so_far(
   require every filed in ordered[..end] { filed.filed_at <= time }
 
   spec so_far = release.applications.filter(filed => filed.filed_at <= time)
-  claim faults.asked_by(name, ordered[..end], release.terms)
-    <= faults.asked_by(name, so_far, release.terms)
+  claim soundness.asked_by(name, ordered[..end], release.terms)
+    <= soundness.asked_by(name, so_far, release.terms)
 
   spec rest = ordered[end..].filter(filed => filed.filed_at <= time)
   prove is_permutation(ordered[..end] + rest, so_far)
@@ -68,7 +68,7 @@ proof fn limits_are_drawn_for(allocation: Allocation, release: Release) {
 
   prove every rank, later in allocation.decisions {
     if later.outcome.is_held_to_limit() {
-      faults.share_a_limit(later.application, later.application, release)
+      soundness.share_a_limit(later.application, later.application, release)
     }
   } by {
     held_to_limit_means_over_asked(allocation, release, rank)

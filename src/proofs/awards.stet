@@ -9,7 +9,7 @@ proof fn selection_keeps_priority(
   spec considered = decisions.map(decision => decision.application)
 
   require is_permutation(considered, release.applications),
-    faults.has_distinct_ids(release.applications)
+    soundness.has_distinct_ids(release.applications)
   require priority.is_in_priority_order(considered, release.ballots)
 
   claim are_by_priority(decisions.filter(is_kept).map(decision => decision.application.id), release)
@@ -35,7 +35,7 @@ proof fn notices_are_own_and_in_order(
   spec considered = decisions.map(decision => decision.application)
 
   require is_permutation(considered, release.applications),
-    faults.has_distinct_ids(release.applications)
+    soundness.has_distinct_ids(release.applications)
   require priority.is_in_priority_order(considered, release.ballots)
   require notices.are_addressed_rightly(told, decisions)
 

@@ -19,7 +19,7 @@ proof fn sorting_gives_priority(
 
 proof fn one_ballot_orders_them(a: Application, b: Application, ballots: [List<Text>]) {
   require goes_before(a, b, ballots), a.id != b.id
-  claim if a.filed_at == b.filed_at and faults.are_in_one_ballot(a.id, b.id, ballots) {
+  claim if a.filed_at == b.filed_at and soundness.are_in_one_ballot(a.id, b.id, ballots) {
     was_drawn_before(a.id, b.id, ballots)
   }
 }

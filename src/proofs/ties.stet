@@ -12,7 +12,7 @@ spec fn are_totals_of(
   terms: Terms,
 ) -> Bool {
   every name: Text {
-    (asked_for.get(name) else 0) == faults.asked_by(name, applications, terms)
+    (asked_for.get(name) else 0) == soundness.asked_by(name, applications, terms)
   }
 }
 
@@ -73,7 +73,7 @@ proof fn totals_ignore_order(
 // A company's total always fits in an i128.
 proof fn asked_fits(name: Str, applications: [Application], terms: Terms) {
   decreases applications.size
-  claim 0 <= faults.asked_by(name, applications, terms) <= applications.size * (1 << 56)
+  claim 0 <= soundness.asked_by(name, applications, terms) <= applications.size * (1 << 56)
 
   if applications.last() is some(last) {
     spec before = applications[..applications.size - 1]
