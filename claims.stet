@@ -2,10 +2,11 @@
 pub module
 
 import ./src/awards
-import ./src/soundness
 import ./src/grid
 import ./src/notices
+import ./src/problems
 import ./src/release
+import ./src/soundness
 import ./src/verdict
 
 // What goes in.
@@ -27,7 +28,7 @@ pub type Split = verdict.Split
 pub type TooSmall = verdict.TooSmall
 pub type TooLarge = verdict.TooLarge
 pub type OverHoldingLimit = verdict.OverHoldingLimit
-pub type Problem = release.Problem
+pub type Problem = problems.Problem
 
 // Returns the release's grants and notices. It fails, and awards nothing, if the records are
 // faulty.

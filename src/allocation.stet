@@ -2,11 +2,11 @@
 part proofs/allocation
 
 import time { Timestamp }
-import ./soundness
 import ./grid { Block, is_connected }
 import ./outcomes { Outcome }
 import ./priority
 import ./release { Application, Release, Terms }
+import ./soundness
 import ./verdict { Holding }
 
 // The remainder is the ground that was still open to the application when its turn came, and the
@@ -120,7 +120,7 @@ spec fn has_the_true_holding(terms: Terms, earlier: [Decision], decision: Decisi
     and decision.holding.limit == company.holding_limit
 }
 
-// Decides every application. It fails, and awards nothing, if the records have a `release.Problem`.
+// Decides every application. It fails, and awards nothing, if the records have a `Problem`.
 pub fn allocate(release: Release) -> Allocation {
   claim succeeds == soundness.is_sound(release)
   claim if fails problem { soundness.is_true(problem, release) }

@@ -3,18 +3,18 @@ part proofs/awards
 
 import json { Json }
 import ./allocation { Allocation, Decision }
-import ./soundness
 import ./grid { Block }
 import ./notices { Notice }
 import ./priority
 import ./release { Release }
+import ./soundness
 
 pub data Grant { application: Text, company: Text, blocks: Set<Block> }
 
 // Both are in priority order. The notices are listed by company.
 pub data Awards is Json { grants: List<Grant>, notices: Map<Text, List<Notice>> }
 
-// It fails, and awards nothing, if the records have a `release.Problem`.
+// It fails, and awards nothing, if the records have a `Problem`.
 pub fn award(release: Release) -> Awards {
   claim never panics
   claim terminates

@@ -1,6 +1,6 @@
 // The recorded ballots, looked up by an application's id.
+import ./problems { Problem }
 import ./soundness
-import ./release { Problem }
 
 // Which ballot an application was in, and where it came.
 pub data Draw { ballot: Size, place: Size }

@@ -2,7 +2,8 @@
 import json
 import ./awards { Awards }
 import ./grid { Block }
-import ./release { Application, Problem, Release }
+import ./problems { Problem }
+import ./release { Application, Release }
 import ./report
 import ./testing/samples { filed, one_day, report_on, terms_with }
 

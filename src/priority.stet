@@ -1,9 +1,10 @@
 // The order in which applications are considered: by filing time, and then by ballot.
 part proofs/priority
 
+import ./checks { check_records }
 import ./draws { Draw, are_draws_of, draws_by_id }
-import ./soundness
 import ./release { Application, Release }
+import ./soundness
 import ./ties { check_ties }
 
 // This leaves no choice: a release's applications have just one such order.
@@ -57,7 +58,7 @@ pub fn in_priority_order(release: Release) -> List<Application> {
     }
   }
 
-  release.check()
+  check_records(release)
   draws = draws_by_id(release.ballots)
 
   // An application that's in no ballot has no rival, so its place decides nothing. It goes after

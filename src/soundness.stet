@@ -1,7 +1,8 @@
 // What it means for a release's records to be sound, and for a reported problem to be true.
 // Only claims use this. It shares no code with the checks that it judges.
 import ./grid { Block }
-import ./release { Application, Problem, Release, Terms }
+import ./problems { Problem }
+import ./release { Application, Release, Terms }
 
 // These are the releases that have to be decided.
 pub spec fn is_sound(release: Release) -> Bool {

@@ -3,9 +3,10 @@ part proofs/ties
 
 import time { Timestamp }
 import ./draws { Draw, are_draws_of, share_a_ballot }
-import ./soundness { lacks_ballot }
 import ./grid { Block }
-import ./release { Application, Problem, Release, Terms }
+import ./problems { Problem }
+import ./release { Application, Release, Terms }
+import ./soundness { lacks_ballot }
 
 // Simultaneous applications need a ballot only if one could cost the other something.
 pub fn check_ties(release: Release, ordered: [Application], draws: Map<Text, Draw>) {

@@ -1,6 +1,7 @@
 // Filing times keep their order on the way from a file to the awards.
 import json
 import ./awards
+import ./problems { Problem }
 import ./release { Release }
 
 // The minutes on either side of a leap second, and how clocks in other zones showed them.
@@ -51,7 +52,7 @@ test "the earlier of two written times wins, and only equal ones tie" (a: Readin
   if a.second == :leap or b.second == :leap {
     expect winner(a, b) fails json.Error { .. }
   } else if a.instant() == b.instant() {
-    expect winner(a, b) fails release.Problem.overlap_needs_ballot("E1", "E2")
+    expect winner(a, b) fails Problem.overlap_needs_ballot("E1", "E2")
   } else {
     expect winner(a, b) == if a.instant() < b.instant() { "E1" } else { "E2" }
   }
