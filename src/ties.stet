@@ -8,6 +8,13 @@ import ./problems { Problem }
 import ./release { Application, Release, Terms }
 import ./soundness { lacks_ballot }
 
+// A company's total is at most a Size of applications times a Size of blocks in each. That's too
+// much for an Int, so the totals are i128s, which have room to add a second such total to this one.
+const max_total: i128 = i128(max_size) * max_size
+
+// The largest Size, and so the most that any count of blocks or applications can be.
+const max_size = 1 << 56
+
 // Simultaneous applications need a ballot only if one could cost the other something.
 pub fn check_ties(release: Release, ordered: [Application], draws: Map<Text, Draw>) {
   proved require is_permutation(ordered, release.applications), is_by_time(ordered)
@@ -34,7 +41,7 @@ pub fn check_ties(release: Release, ordered: [Application], draws: Map<Text, Dra
     spec end = done + tied.size
     proof first_tie(ordered[done..])
     prove identical(tied, ordered[done..end])
-    prove every name: Text { 0 <= (asked_for.get(name) else 0) <= 1 << 120 } by {
+    prove every name: Text { 0 <= (asked_for.get(name) else 0) <= max_total } by {
       asked_fits(name, ordered[..done], terms)
     }
 
@@ -55,7 +62,7 @@ pub fn check_ties(release: Release, ordered: [Application], draws: Map<Text, Dra
 }
 
 fn add_requests(edit asked_for: Map<Text, i128>, tied: [Application], terms: Terms) {
-  proved require every name: Text { 0 <= (asked_for.get(name) else 0) <= 1 << 120 }
+  proved require every name: Text { 0 <= (asked_for.get(name) else 0) <= max_total }
   claim every filed in tied { asked_for.has(filed.company) }
   claim every name: Text {
     (asked_for.get(name) else 0)

@@ -7,7 +7,11 @@ proof fn sorting_gives_priority(
   draws: Map<Text, Draw>,
   ballots: [List<Text>],
 ) {
-  require are_draws_of(draws, ballots), ballots.size <= 1 << 48, a.id != b.id
+  require are_draws_of(draws, ballots), a.id != b.id
+
+  // A lemma's lists have no limit, but their size has to fit in `not_drawn`. No list that Stet code
+  // can hold is longer than this.
+  require ballots.size <= 1 << 48
 
   spec not_drawn = Draw { ballot: ballots.size, place: 0 }
 

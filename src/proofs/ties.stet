@@ -70,10 +70,10 @@ proof fn totals_ignore_order(
   prove identical(ordered.filter(filed => filed.filed_at <= time), ordered[..end])
 }
 
-// A company's total always fits in an i128.
+// Each application adds one count of blocks to a company's total, so that always fits in an i128.
 proof fn asked_fits(name: Str, applications: [Application], terms: Terms) {
   decreases applications.size
-  claim 0 <= soundness.asked_by(name, applications, terms) <= applications.size * (1 << 56)
+  claim 0 <= soundness.asked_by(name, applications, terms) <= applications.size * max_size
 
   if applications.last() is some(last) {
     spec before = applications[..applications.size - 1]
