@@ -119,7 +119,11 @@ fn Trim.kept_blocks(self) -> Set<Block> {
 
   best = @best_ranked(by_distance)
   proof @best_has_start(best)
-  if grid.piece_around(best, @start).has_all(best) {
+  joined = grid.piece_around(best, @start)
+  proof pigeonhole(joined.keys(), block => block, best.keys())
+  proof if joined.has_all(best) { pigeonhole(best.keys(), block => block, joined.keys()) }
+  if joined.size == best.size {
+    prove joined.has_all(best)
     proof @best_are_right(best)
     return best
   }
