@@ -28,7 +28,6 @@ None.
 ## Other rules
 
 ### Grants and limits
-- Blocks connect only if they share a side. Corners don't connect.
 - Only the remainder is judged. An application that was too large or in pieces as filed is granted
   if what's left of it passes, and one with no blocks is refused as having nothing left.
 - A holding limit counts the blocks that a company already holds, plus those that it's granted in

@@ -1,65 +1,96 @@
 # Overlapping Exploration Claims
 
-Awards map blocks among competing mineral exploration applications. It's a Stet library, with a
-small command that drives it.
+When ground is released for mineral exploration, several companies often apply for the same parts of
+it. This program is for the geology team that has to decide who gets what. The team supplies the
+applications and the terms of the release. The program awards the ground by filing priority, and
+tells each company who took whatever it missed. It's a Stet library, with a small command that
+drives it.
 
-Applications are taken in order of filing time, and recorded ballots settle ties. Each one's
-*remainder* is what it asked for, less excluded land and blocks that are already granted. The
-remainder is granted whole if it's one connected piece, is within the size limits, and keeps the
-company within its holding limit. Otherwise it's refused with a reason, and freed for later
-applicants. An applicant may elect to take part instead. It then gets one piece, chosen by its targets
-and trimmed to the limits, and only the rest is freed.
+## How a release is decided
+The map is a grid of *blocks*, each named by its column and row. Blocks are connected if they share a
+side, and a corner isn't enough. A *piece* is a set of blocks that are all connected in that way.
+
+An *application* asks for some blocks. Applications take their turns in order of filing time. If
+rivals filed at the same time, the team draws a *ballot*, and records the order that it gave.
+
+At its turn, an application's *remainder* is what it asked for, less excluded land and blocks that
+are already granted. The remainder is granted whole if it's one piece, is within the smallest and the
+largest size for a grant, and keeps the company within its *holding limit*, which is the most blocks
+that it may hold in all. Otherwise it's refused with a reason, and freed for later applicants.
+
+An applicant may say that it accepts part instead, and may list *targets*, which are the blocks that
+it wants most. If its remainder can't be granted whole, it then gets one piece, chosen by its
+targets, and only the rest is freed. If that piece is over a limit, it's *trimmed* to fit. The
+reasons why such a grant couldn't be whole are called its *cuts*.
 
 A trim keeps the piece's most wanted target, and the second most wanted too whenever one lawful grant
-could hold both. Where targets lie apart, it joins each to what's kept by a route toward the first,
-most wanted first, until a route doesn't fit. It doesn't search for a better grant, so a third or
-later target can still be given up though some grant had room for it. NOTES.md has the rules in full.
+could hold both. Where targets lie apart, it joins each to what's kept by a *route* of blocks toward
+the first, most wanted first, until a route doesn't fit. It doesn't search for a better grant, so a
+third or later target can still be given up though some grant had room for it. [NOTES.md](NOTES.md)
+has the finer rules.
 
 ## The command
+This release is in [examples/river-bend.json](examples/river-bend.json). Acme applies for a row of six
+blocks, one of which is excluded, and accepts part. The next day, Boreal applies for two.
 
-    stet build
-    tmp/main examples/copper-ridge.json          # a report for people
-    tmp/main examples/copper-ridge.json --json   # the same awards, for programs
+```json
+{
+  "terms": {
+    "min_blocks": 2,
+    "max_blocks": 3,
+    "excluded": [[1, 0]],
+    "companies": {"Acme": {"holding_limit": 50}, "Boreal": {"holding_limit": 50}}
+  },
+  "applications": [
+    {"id": "E1", "company": "Acme", "filed_at": "2027-01-04T09:00:00+08:00",
+     "blocks": [[0, 0], [1, 0], [2, 0], [3, 0], [4, 0], [5, 0]],
+     "accept_part": true, "targets": [[5, 0], [2, 0]]},
+    {"id": "E2", "company": "Boreal", "filed_at": "2027-01-05T09:00:00+08:00",
+     "blocks": [[2, 0], [2, 1]]}
+  ]
+}
+```
 
-With no file, it reads standard input. The report lists the grants, and then has a notice for each
-company, such as:
+To build the command and decide the release, run these in the project's folder:
 
-    Notice to Boreal
-      E2: refused, because what was left is in 2 pieces
-        piece: (0,1) (1,1)
-        piece: (3,1)
-        freed, and still vacant: (0,1) (3,1)
-        freed, and then taken by Cobalt's E3: (1,1)
-        taken by Acme's E1, which won the ballot: (2,1)
-        excluded land: (4,1)
+```sh
+stet build
+tmp/main examples/river-bend.json
+```
 
-A partial grant's notice gives its *cuts*, which are the reasons why it couldn't be whole. In the JSON
-they're a list, `cuts`, in the same form as a `refusal`. Other notices don't have that field.
+The second command prints a report, which lists the grants, and then has a *notice* for each application,
+under its company's name:
 
-      E1: granted 3 blocks
-        cut, because what was left is in 2 pieces
-        piece: (0,0)
-        piece: (2,0) (3,0) (4,0) (5,0)
-        cut, because it had 4 blocks left, and the maximum is 3
-        freed, and still vacant: (0,0)
-        excluded land: (1,0)
-        freed, and then taken by Boreal's E2: (2,0)
+```text
+Grants
+  E1 to Acme: (3,0) (4,0) (5,0)
+  E2 to Boreal: (2,0) (2,1)
 
-A name is put in quotes if it has a character that can't be seen, as in `"Acme\u{2800}"`, or if it
-would be unclear where it ends, as in `"Miner's Rest"'s E1`. Look-alikes are different names, and
-aren't marked. So `Acme` with a Cyrillic first letter, or `Société` in another Unicode form, is
-another company with a holding limit of its own, though it prints alike. The JSON has every name as
-it was filed.
+Notice to Acme
+  E1: granted 3 blocks
+    cut, because what was left is in 2 pieces
+    piece: (0,0)
+    piece: (2,0) (3,0) (4,0) (5,0)
+    cut, because it had 4 blocks left, and the maximum is 3
+    freed, and still vacant: (0,0)
+    excluded land: (1,0)
+    freed, and then taken by Boreal's E2: (2,0)
 
-It exits with 0 once the release is decided, 1 if the records are faulty, 2 for a wrong option or
-input that can't be read, and 3 if output was lost. If the reader of a pipe goes away, it ends
-quietly with 141. A million blocks take one to three seconds and up to 500 MB, or 1.1 GB if each is an
-application of its own. Very long names take more.
+Notice to Boreal
+  E2: granted 2 blocks
+```
+
+The excluded block splits Acme's row in two, so it gets the piece that has its most wanted target,
+(5,0). That piece has four blocks and the maximum is three, so the trim frees (2,0), which Boreal
+then takes. [examples/copper-ridge.json](examples/copper-ridge.json) is a larger example, with a
+ballot and two refusals.
+
+With no file, the command reads standard input. With `--json`, it prints the same awards for other
+programs to read. There a partial grant's notice has a list, `cuts`, each in the same form as a
+`refusal`. Other notices don't have that field.
 
 ### The input
-[examples/copper-ridge.json](examples/copper-ridge.json) has a ballot, and
-[examples/river-bend.json](examples/river-bend.json) has a partial grant. A block is
-`[column, row]`, in whole numbers that may be negative.
+A block is written `[column, row]`, in whole numbers that may be negative.
 
 | Field | What it holds |
 |-|-|
@@ -74,6 +105,24 @@ application of its own. Very long names take more.
 Two simultaneous applications have to be in the same ballot if they share a block that isn't
 excluded. So do two from one company, if its applications up to that time together ask for more
 than it may hold. One ballot of everything that was filed at that time always suffices.
+
+**List ground that's already held as excluded,** or it can be granted again. `already_held` is only a
+count.
+
+### Names
+A name is put in quotes if it has a character that can't be seen, as in `"Acme\u{2800}"`, or if it
+would be unclear where it ends, as in `"Miner's Rest"'s E1`. Look-alikes are different names, and
+aren't marked. So `Acme` with a Cyrillic first letter, or `Société` in another Unicode form, is
+another company with a holding limit of its own, though it prints alike. The JSON has every name as
+it was filed.
+
+### Exit codes, time and memory
+The command exits with 0 once the release is decided, 1 if the records are faulty, 2 for a wrong
+option or input that can't be read, and 3 if output was lost. If the reader of a pipe goes away, it
+ends quietly with 141.
+
+A million blocks take one to three seconds and up to 500 MB. A million applications of one block each
+take 1.1 GB, or 1.4 GB if each has a company of its own. Very long names take more.
 
 ## The library
 `claims.award` takes a `Release` and returns its grants and notices, or fails with a `Problem`, whose
@@ -120,8 +169,9 @@ fn withdraw_target(edit application: Application, target: Block) {
 ```
 
 ## What's proved
-The proofs cover `claims.award`, from the `Release` that it's given to the `Awards` or `Problem` that
-comes back. They assume that memory doesn't run out, and they stop short of the command.
+What's proved holds for every input, and `stet prove` checks it. The proofs cover `claims.award`,
+from the `Release` that it's given to the `Awards` or `Problem` that comes back. They assume that
+memory doesn't run out, and they stop short of the command.
 
 They're about one release, and take its records as given. So ground from an earlier release can be
 granted again unless it's listed as excluded. And if you call the library, reading the records is up
@@ -181,6 +231,7 @@ For every release that's decided:
   them. The pieces are in the order in which it first mentions a block of each.
 
 ## What's only tested
+These are tried on examples and on generated input, by `stet test --scripts`:
 - That simultaneous applications which aren't rivals get the same awards in any order, so that no
   ballot among them could matter. That's compared with a slow model on generated releases, as the
   whole result is.
@@ -189,9 +240,11 @@ For every release that's decided:
   repeated blocks.
 - Writing the JSON, the report and the error messages, including that they leave no block out and
   keep the blocks in order, and that every name reads back as it was filed, look-alikes aside.
-- That another project can add the library and run the samples above.
+- That the command's example runs as shown, and that another project can add the library and run the
+  samples above.
 - The exit codes, that the command doesn't crash, and that it copes with a million blocks.
 
 ## What's checked at run time
-- That `1 <= min_blocks <= max_blocks`, and that no limit or holding is negative, as the terms are
-  made. The command refuses a file that breaks these, and a caller's own code that does so panics.
+As the terms are made, it's checked that `1 <= min_blocks <= max_blocks`, and that no limit or holding
+is negative. The command refuses a file that breaks these, and a caller's own code that does so
+panics.

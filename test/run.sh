@@ -28,6 +28,14 @@ expect_text out 'E1 to Acme: (0,-1)'
 expect_exit 0 "$PROGRAM" release.json --json
 expect_text out '"grants":[{"application":"E1","company":"Acme","blocks":[[0,-1]]}]'
 
+# README.md's example is the file that it names, and prints just what it shows.
+project=$(cd "$(dirname "$0")/.." && pwd)
+shown_as() { sed -n "/^\`\`\`$1\$/,/^\`\`\`\$/p" "$project/README.md" | sed '1d;$d'; }
+example=$project/$(shown_as sh | sed -n 's|^tmp/main ||p')
+shown_as json | cmp - "$example"
+expect_exit 0 "$PROGRAM" "$example"
+shown_as text | cmp - out
+
 echo '{' > broken.json
 expect_exit 1 "$PROGRAM" broken.json
 
