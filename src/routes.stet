@@ -111,6 +111,8 @@ fn Trim.route_from(self, target: Block, kept: Set<Block>, by_distance: Set<Block
   var route: List<Block> = [target], block = target
   while not block.neighbors().any(next => kept.has(next)) {
     decreases by_distance.position(block) else 0
+
+    // What's been walked so far is a route in all but its ending.
     invariant route.size > 0 and route[0] == target and route[route.size - 1] == block
     invariant every at in 1..route.size { @is_step(route[at - 1], route[at]) }
     invariant every at, done in route {

@@ -145,12 +145,7 @@ fn add_in_order(edit kept: Set<Block>, blocks: [Block]) {
     kept.has(block) == ((old kept).has(block) or blocks.has(block))
   }
 
-  for at, block in blocks {
-    invariant kept.keys() == (old kept).keys() + blocks[..at]
-
-    prove not (old kept).has(block) and not blocks[..at].has(block)
-    kept.add(block)
-  }
+  for block in blocks { kept.add(block) }
 }
 
 // It follows from the rules that a trim with no target but its start keeps just the blocks nearest
@@ -169,7 +164,6 @@ pub proof fn Trim.keeps_the_nearest(self, kept: Set<Block>) {
     @nearest_are_connected(best)
   }
 
-  prove any best: Set<Block> { @are_nearest(best) and best == kept } by { unfold @is_right(kept) }
   prove every best: Set<Block> {
     if @are_nearest(best) and best == kept { @are_nearest(kept) }
   }

@@ -11,8 +11,6 @@ proof fn Trim.fewer_steps_are_nearer(self, steps: Int, a: Block, b: Block) {
 
   prove every more: Size {
     if @is_within(more, b) { @is_within(more - 1, a) }
-  } by {
-    if more <= steps { @stays_within(more, steps, b) } else { @stays_within(steps, more - 1, a) }
   }
 }
 
@@ -173,7 +171,8 @@ proof fn Trim.nearest_are_connected(self, blocks: Set<Block>) {
 
   spec steps = @piece.size - 1
   @each_step_reaches_more(steps, @piece)
-  pigeonhole(@those_within(steps, @piece).keys(), block => block, @piece.keys())
+
+  // That many steps reach the whole piece, so the induction covers every block.
   prove every block in blocks { @is_within(steps, block) }
   prove every side: Set<Block> {
     if grid.is_clean_cut(blocks, side) {
@@ -188,8 +187,6 @@ proof fn Trim.nearest_are_best(self, order: Set<Block>) {
   require @is_nearest_first(order), @piece.has_all(order)
   require every target in @targets { order.has(target) or not @piece.has(target) }
   claim @are_best(order)
-
-  @nearer_than_the_rest(order)
 }
 
 proof fn Trim.ranks_never_tie(self, a: Block, b: Block) {

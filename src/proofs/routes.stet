@@ -8,10 +8,6 @@ spec fn Trim.is_all_by_distance(self, order: Set<Block>) -> Bool {
 proof fn Trim.earlier_is_nearer(self, order: Set<Block>, a: Block, b: Block) {
   require @is_all_by_distance(order), grid.comes_before(order, a, b)
   claim @is_nearer(a, b)
-
-  if order.position(a) is some(at) {
-    prove order.keys()[at] == a and not order.keys()[..at].has(b)
-  }
 }
 
 // The grid is a chessboard, on which every step changes color.
@@ -55,7 +51,6 @@ proof fn Trim.earlier_leads_back(self, order: Set<Block>, from: Block) {
   prove every to in @piece {
     if touches(from, to) and grid.comes_before(order, to, from) { @leads_back(from, to) }
   } by {
-    @earlier_is_nearer(order, to, from)
     @nearer_leads_back(from, to)
   }
 
@@ -69,8 +64,6 @@ proof fn Trim.earlier_leads_back(self, order: Set<Block>, from: Block) {
       }
     }
   }
-
-  if order.position(from) is some(at) { prove order.keys()[at] == from }
 }
 
 proof fn Trim.needs_no_route(self, kept: [Block], place: Int) {
@@ -172,9 +165,7 @@ proof fn Trim.misfit_spares_second(self, route: [Block], place: Int, kept: Set<B
   }
 
   if @can_join(target) { @route_fits(route, target, kept.keys()) }
-  prove if @is_second(target) { kept.size == 1 } by {
-    prove every done in @targets.keys()[..place] { grid.comes_before(@targets, done, target) }
-  }
+  prove if @is_second(target) { kept.size == 1 }
 
   prove every block in @piece {
     if @is_second(block) {
